@@ -1,0 +1,33 @@
+// What the tests expect of every route, and ways to measure one.
+import meander { Cell, Route }
+
+pub fn cell(x: Int, y: Int) -> Cell { Cell { x, y } }
+
+pub fn share_a_side(a: Cell, b: Cell) -> Bool { (a.x - b.x).abs() + (a.y - b.y).abs() == 1 }
+
+pub fn looked_up(route: Route) -> List<Cell> {
+  List.filled_by(route.size(), step => route.cell_at(step) else panic("no step {step}"))
+}
+
+// Expects the route to visit just these cells, once each and without a jump.
+pub fn expect_path_through(route: Route, wanted: Set<Cell>) {
+  cells = looked_up(route)
+  expect cells.size == wanted.size and Set.of(cells) == wanted
+  expect route.cell_at(-1) is none and route.cell_at(cells.size) is none
+  for step, here in cells {
+    expect route.step_at(here) == step
+    if step > 0 { expect share_a_side(cells[step - 1], here) }
+  }
+}
+
+// The square of the furthest that the route gets in so many steps, divided by their number. That
+// stays small on a compact route, and equals the number of steps on a straight run.
+pub fn spread(cells: [Cell], steps: Int) -> Int {
+  var furthest = 0
+  for from in 0..cells.size - steps {
+    (a, b) = (cells[from], cells[from + steps])
+    furthest = max(furthest, (a.x - b.x).pow(2) + (a.y - b.y).pow(2))
+  }
+
+  furthest.ceil_div(steps)
+}
