@@ -5,9 +5,13 @@ pub module
 import ./src/cell as cells
 import ./src/hilbert { Rectangle }
 import ./src/problem
+import ./src/section as sections
 
 // A cell of the grid. The top left one is (0, 0), x counts to the right and y counts down.
 pub type Cell = cells.Cell
+
+// The steps of a route from `start` up to, but not including, `end`.
+pub type Section = sections.Section
 
 // Why a call was refused.
 pub type Problem = problem.Problem
@@ -30,3 +34,9 @@ pub fn Route.cell_at(self, step: Int) -> Cell? { @rectangle.cell_at(step) }
 
 // When the route visits a cell, or none if it never does.
 pub fn Route.step_at(self, cell: Cell) -> Int? { @rectangle.step_at(cell) }
+
+// Cuts the route into `count` sections, in order. If its cells don't divide evenly, the first
+// sections are one cell longer, and if there are too few of them, the last sections are empty.
+pub fn Route.sections(self, count: Int) -> List<Section> fails Problem {
+  sections.divide(@size(), count)
+}

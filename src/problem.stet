@@ -1,11 +1,12 @@
 // Why a call was refused.
-pub type Problem = negative_size | too_large
+pub type Problem = negative_size | too_large | no_sections
 
 Problem is Shown {
   fn text(self) -> Text {
     match self {
       :negative_size => "a width or a height is negative"
-      :too_large => "the shape has too many cells to number"
+      :too_large => "there are too many cells or sections to number"
+      :no_sections => "a route has to be cut into at least one section"
     }
   }
 }
