@@ -40,3 +40,27 @@ pub fn Route.step_at(self, cell: Cell) -> Int? { @rectangle.step_at(cell) }
 pub fn Route.sections(self, count: Int) -> List<Section> fails Problem {
   sections.divide(@size(), count)
 }
+
+// Some of a route's cells, in order. Loop over them with `for`, or collect them with `list()`.
+pub type Cells { walk: hilbert.Walk, left: Int }
+
+pub Cells is Iterator {
+  fn next(edit self) -> Cell? {
+    if @left == 0 { return none }
+    @left -= 1
+    @walk.next()
+  }
+}
+
+// All of the route's cells, in order. This is much faster than looking up each step.
+pub fn Route.cells(self) -> Cells { @walk(Section { start: 0, end: @size() }) }
+
+// The cells of one section, in order. It doesn't have to go through the steps before them.
+pub fn Route.cells_in(self, section: Section) -> Cells fails Problem {
+  if not (0 <= section.start <= section.end <= @size()) { fail :outside_route }
+  @walk(section)
+}
+
+fn Route.walk(self, section: Section) -> Cells {
+  Cells { walk: @rectangle.walk_from(section.start), left: section.size() }
+}

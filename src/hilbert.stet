@@ -8,6 +8,8 @@
 // and the breadth is even. The cuts never make such a piece from another kind. If the whole
 // rectangle is one, its last piece is crossed sideways, so that no diagonal move is needed.
 
+part hilbert_walk
+
 import ./cell { Cell }
 import ./problem { Problem }
 

@@ -1,5 +1,5 @@
 // Why a call was refused.
-pub type Problem = negative_size | too_large | no_sections
+pub type Problem = negative_size | too_large | no_sections | outside_route
 
 Problem is Shown {
   fn text(self) -> Text {
@@ -7,6 +7,7 @@ Problem is Shown {
       :negative_size => "a width or a height is negative"
       :too_large => "there are too many cells or sections to number"
       :no_sections => "a route has to be cut into at least one section"
+      :outside_route => "the section isn't a part of this route"
     }
   }
 }

@@ -13,6 +13,7 @@ pub fn looked_up(route: Route) -> List<Cell> {
 pub fn expect_path_through(route: Route, wanted: Set<Cell>) {
   cells = looked_up(route)
   expect cells.size == wanted.size and Set.of(cells) == wanted
+  expect route.cells().list() == cells
   expect route.cell_at(-1) is none and route.cell_at(cells.size) is none
   for step, here in cells {
     expect route.step_at(here) == step

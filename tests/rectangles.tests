@@ -1,4 +1,4 @@
-import meander { Cell }
+import meander { Cell, Section }
 import ./checks { cell, expect_path_through, looked_up, share_a_side, spread }
 
 fn expect_filled(width: Int, height: Int) {
@@ -69,17 +69,21 @@ fn expect_sound_around(width: Int, height: Int, pick: Int) {
   expect 0 <= here.x < width and 0 <= here.y < height and route.step_at(here) == step
   if route.cell_at(step + 1) is some(next) { expect share_a_side(here, next) }
 
+  count = min(route.size() - step, 40)
+  expect route.cells_in(Section { start: step, end: step + count }).map(walked => some(walked))
+    == List.filled_by(count, ahead => route.cell_at(step + ahead))
+
   there = cell(pick.floor_mod(width), (pick / 7).floor_mod(height))
   expect route.step_at(there) is some(found) and route.cell_at(found) == there
 }
 
 type Side = Int where 1 <= it <= 3_000_000_000
 
-test "lookups agree in huge rectangles" (width: Side, height: Side, pick: Int) {
+test "lookups and walks agree in huge rectangles" (width: Side, height: Side, pick: Int) {
   expect_sound_around(width, height, pick)
 }
 
-test "lookups agree in the largest rectangles that an Int can count" {
+test "lookups and walks agree in the largest rectangles that an Int can count" {
   most = Int.max_value()
   height = each(1, 2, 3, 4, 7, 1_000_000, 2_500_000_000, 3_037_000_499, most / 2, most)
   for pick in [0, -1, -2, most / 2, most / 3] { expect_sound_around(most / height, height, pick) }

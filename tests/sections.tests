@@ -1,4 +1,5 @@
 import meander { Section }
+import ./checks { looked_up }
 
 fn sizes(total: Int, count: Int) -> List<Int> {
   meander.rectangle(total, 1).sections(count).map(section => section.size())
@@ -37,4 +38,20 @@ test "impossible counts are refused" {
   route = meander.rectangle(4, 4)
   expect route.sections(each(0, -1, Int.min_value())) fails :no_sections
   expect route.sections(Int.max_value()) fails :too_large
+}
+
+test "a walk can start and end at any step of a rectangle" {
+  (width, height) = each((0, 3), (1, 5), (4, 4), (7, 2), (5, 6), (9, 3))
+  route = meander.rectangle(width, height)
+  cells = looked_up(route)
+  for start in 0..=cells.size {
+    for end in start..=cells.size {
+      expect route.cells_in(Section { start, end }).list() == cells[start..end]
+    }
+  }
+}
+
+test "a section that isn't part of the route is refused" {
+  (start, end) = each((-1, 3), (3, 2), (0, 17), (17, 17), (Int.min_value(), Int.max_value()))
+  expect meander.rectangle(4, 4).cells_in(Section { start, end }) fails :outside_route
 }
