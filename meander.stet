@@ -4,11 +4,15 @@ pub module
 
 import ./src/cell as cells
 import ./src/hilbert { Rectangle }
+import ./src/mask as masks
 import ./src/problem
 import ./src/section as sections
 
 // A cell of the grid. The top left one is (0, 0), x counts to the right and y counts down.
 pub type Cell = cells.Cell
+
+// A region made of two-by-two blocks. Make one with `Mask.new` or `Mask.parse`.
+pub type Mask = masks.Mask
 
 // The steps of a route from `start` up to, but not including, `end`.
 pub type Section = sections.Section

@@ -1,5 +1,11 @@
 // Why a call was refused.
-pub type Problem = negative_size | too_large | no_sections | outside_route
+pub type Problem =
+  | negative_size
+  | too_large
+  | no_sections
+  | outside_route
+  // This holds the line and the column in a mask's picture, both counted from 1.
+  | unknown_character(Int, Int)
 
 Problem is Shown {
   fn text(self) -> Text {
@@ -8,6 +14,7 @@ Problem is Shown {
       :too_large => "there are too many cells or sections to number"
       :no_sections => "a route has to be cut into at least one section"
       :outside_route => "the section isn't a part of this route"
+      :unknown_character(line, column) => "line {line}, column {column} isn't '#', '.' or a space"
     }
   }
 }
