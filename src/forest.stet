@@ -1,0 +1,60 @@
+// Trees of blocks, for a route to wind around.
+//
+// The trees decide how often a route turns. Where a block has one horizontal and one vertical link,
+// the two make an elbow. A loop around a tree has four turns, and two more for each elbow.
+
+import graph { UnionFind }
+import ./block { Axis, Block }
+import ./mask { Mask }
+
+// The neighbors that a block is linked to.
+pub data Links { left: Bool = false, right: Bool = false, up: Bool = false, down: Bool = false }
+
+fn Links.count(self, axis: Axis) -> Int {
+  match axis {
+    :horizontal => Int(@left) + Int(@right)
+    :vertical => Int(@up) + Int(@down)
+  }
+}
+
+// Links between a mask's neighboring blocks, which never close a cycle.
+pub type Forest { pub readonly mask: read Mask, links: List<Links>, trees: UnionFind }
+
+// Each block starts as a tree by itself.
+pub fn Forest.new(mask: Mask) -> Forest {
+  Forest { mask, links: List.filled(mask.columns * mask.rows, Links {}), trees: UnionFind.new() }
+}
+
+fn Forest.index(self, block: Block) -> Int { block.row * @mask.columns + block.column }
+
+pub fn Forest.has(self, block: Block) -> Bool { @mask.has_block(block.column, block.row) }
+
+pub fn Forest.links_of(self, block: Block) -> Links { @links[@index(block)] }
+
+// Whether a block and the next one on an axis are both in the mask.
+pub fn Forest.has_pair(self, block: Block, axis: Axis) -> Bool {
+  @has(block) and @has(block.next(axis))
+}
+
+// How many elbows a link between such a pair would add, from 0 to 4.
+pub fn Forest.new_elbows(self, block: Block, axis: Axis) -> Int {
+  @links_of(block).count(axis.other()) + @links_of(block.next(axis)).count(axis.other())
+}
+
+// Links a pair of blocks, unless they're in the same tree already.
+pub fn Forest.join(edit self, block: Block, axis: Axis) {
+  require @has_pair(block, axis)
+
+  (first, second) = (@index(block), @index(block.next(axis)))
+  if not @trees.union(first, second) { return }
+  match axis {
+    :horizontal => {
+      @links[first].right = true
+      @links[second].left = true
+    }
+    :vertical => {
+      @links[first].down = true
+      @links[second].up = true
+    }
+  }
+}
