@@ -1,12 +1,14 @@
-// One path through every cell of a rectangle, with lookups between its steps and its cells.
+// One path through every cell of a rectangle or a mask, with lookups between steps and cells.
 
 pub module
 
 import ./src/cell as cells
+import ./src/compact
 import ./src/hilbert { Rectangle }
 import ./src/mask as masks
 import ./src/problem
 import ./src/section as sections
+import ./src/tour { Tour, wind }
 
 // A cell of the grid. The top left one is (0, 0), x counts to the right and y counts down.
 pub type Cell = cells.Cell
@@ -22,22 +24,47 @@ pub type Problem = problem.Problem
 
 // A path that visits each of its cells once, and only moves between cells that share a side. Its
 // steps are numbered from 0.
-pub type Route { rectangle: Rectangle }
+pub type Route { shape: Shape }
+
+// A part of a mask is one section of the tour that all of its parts share.
+type Shape = rectangle(Rectangle) | part(Frozen<Tour>, Section)
 
 // The route through a rectangle of cells, which starts at (0, 0). It isn't stored, so the rectangle
 // may have as many cells as an Int can count.
 pub fn rectangle(width: Int, height: Int) -> Route fails Problem {
-  Route { rectangle: Rectangle.new(width, height) }
+  Route { shape: :rectangle(Rectangle.new(width, height)) }
 }
 
 // How many cells the route visits.
-pub fn Route.size(self) -> Int { @rectangle.size() }
+pub fn Route.size(self) -> Int {
+  match @shape {
+    :rectangle(area) => area.size()
+    :part(_, steps) => steps.size()
+  }
+}
 
 // Where the route is at a step, or none if it has no such step.
-pub fn Route.cell_at(self, step: Int) -> Cell? { @rectangle.cell_at(step) }
+pub fn Route.cell_at(self, step: Int) -> Cell? {
+  match @shape {
+    :rectangle(area) => area.cell_at(step)
+    :part(tour, steps) => if 0 <= step < steps.size() {
+      tour.cell_at(steps.start + step)
+    } else {
+      none
+    }
+  }
+}
 
 // When the route visits a cell, or none if it never does.
-pub fn Route.step_at(self, cell: Cell) -> Int? { @rectangle.step_at(cell) }
+pub fn Route.step_at(self, cell: Cell) -> Int? {
+  match @shape {
+    :rectangle(area) => area.step_at(cell)
+    :part(tour, steps) => {
+      step = try tour.step_at(cell)
+      if steps.start <= step < steps.end { step - steps.start } else { none }
+    }
+  }
+}
 
 // Cuts the route into `count` sections, in order. If its cells don't divide evenly, the first
 // sections are one cell longer, and if there are too few of them, the last sections are empty.
@@ -46,17 +73,26 @@ pub fn Route.sections(self, count: Int) -> List<Section> fails Problem {
 }
 
 // Some of a route's cells, in order. Loop over them with `for`, or collect them with `list()`.
-pub type Cells { walk: hilbert.Walk, left: Int }
+pub type Cells { cursor: Cursor, left: Int }
+
+type Cursor = rectangle(hilbert.Walk) | part(Frozen<Tour>, Int)
 
 pub Cells is Iterator {
   fn next(edit self) -> Cell? {
     if @left == 0 { return none }
     @left -= 1
-    @walk.next()
+    match edit @cursor {
+      :rectangle(walk) => walk.next()
+      :part(tour, step) => {
+        step += 1
+        tour.cell_at(step - 1)
+      }
+    }
   }
 }
 
-// All of the route's cells, in order. This is much faster than looking up each step.
+// All of the route's cells, in order. In a rectangle, this is much faster than looking up each
+// step.
 pub fn Route.cells(self) -> Cells { @walk(Section { start: 0, end: @size() }) }
 
 // The cells of one section, in order. It doesn't have to go through the steps before them.
@@ -66,5 +102,31 @@ pub fn Route.cells_in(self, section: Section) -> Cells fails Problem {
 }
 
 fn Route.walk(self, section: Section) -> Cells {
-  Cells { walk: @rectangle.walk_from(section.start), left: section.size() }
+  cursor: Cursor = match @shape {
+    :rectangle(area) => :rectangle(area.walk_from(section.start))
+    :part(tour, steps) => :part(tour, steps.start + section.start)
+  }
+
+  Cells { cursor, left: section.size() }
+}
+
+// The routes through a mask. There's one for each part whose blocks are connected by their sides,
+// in the order that reading the mask line by line comes to them. Each starts at the leftmost cell
+// of its top row, and ends just below that.
+pub type Plan { pub readonly routes: List<Route>, tour: Frozen<Tour> }
+
+// Where a plan visits a cell: an index in its `routes`, and a step of that route.
+pub data Place { route: Int, step: Int }
+
+// Plans the routes through a mask.
+pub fn plan(mask: Mask) -> Plan {
+  tour = Frozen.of(wind(compact.grow(mask)))
+  Plan { routes: tour.loops.map(steps => Route { shape: :part(tour, steps) }), tour }
+}
+
+// Which route visits a cell and when, or none if the cell isn't in the mask.
+pub fn Plan.locate(self, cell: Cell) -> Place? {
+  step = try @tour.step_at(cell)
+  route = @tour.loop_at(step)
+  Place { route, step: step - @tour.loops[route].start }
 }

@@ -1,0 +1,31 @@
+// Masks for the tests to plan.
+import meander { Mask }
+import random
+
+// The mask whose blocks are the bits of a number.
+pub fn from_bits(columns: Int, rows: Int, bits: Int) -> Mask {
+  Mask.new(columns, rows, (column, row) => (bits >> (row * columns + column)) % 2 == 1)
+}
+
+pub fn speckled(columns: Int, rows: Int, percent_included: Int, seed: u64) -> Mask {
+  var rng = random.new(seed)
+  Mask.new(columns, rows, (_, _) => rng.below(100) < percent_included)
+}
+
+pub type Outline = square | disc | ring | triangle | elbow | sieve | speckles
+
+pub fn outlined(outline: Outline, side: Int) -> Mask {
+  var rng = random.new(1)
+  Mask.new(side, side, (column, row) => {
+    distance_squared = (2 * column + 1 - side).pow(2) + (2 * row + 1 - side).pow(2)
+    match outline {
+      :square => true
+      :disc => distance_squared <= side * side
+      :ring => side * side / 4 <= distance_squared <= side * side
+      :triangle => column <= row
+      :elbow => column < side / 4 or row >= side - side / 4
+      :sieve => column % 3 != 1 or row % 3 != 1
+      :speckles => rng.below(10) != 0
+    }
+  })
+}
