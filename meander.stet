@@ -8,6 +8,7 @@ import ./src/hilbert { Rectangle }
 import ./src/mask as masks
 import ./src/problem
 import ./src/section as sections
+import ./src/straight
 import ./src/tour { Tour, wind }
 
 // A cell of the grid. The top left one is (0, 0), x counts to the right and y counts down.
@@ -118,9 +119,21 @@ pub type Plan { pub readonly routes: List<Route>, tour: Frozen<Tour> }
 // Where a plan visits a cell: an index in its `routes`, and a step of that route.
 pub data Place { route: Int, step: Int }
 
+// What a mask's routes should have more of.
+pub type Favor =
+  // The route turns at about every other cell, and stays close to where it just was.
+  | turns
+  // The route has long lines and few turns, so it's less compact.
+  | straight_runs
+
 // Plans the routes through a mask.
-pub fn plan(mask: Mask) -> Plan {
-  tour = Frozen.of(wind(compact.grow(mask)))
+pub fn plan(mask: Mask, favor: Favor = :turns) -> Plan {
+  forest = match favor {
+    :turns => compact.grow(mask)
+    :straight_runs => straight.grow(mask)
+  }
+
+  tour = Frozen.of(wind(forest))
   Plan { routes: tour.loops.map(steps => Route { shape: :part(tour, steps) }), tour }
 }
 

@@ -17,6 +17,8 @@ fn Links.count(self, axis: Axis) -> Int {
   }
 }
 
+fn Links.elbows(self) -> Int { @count(:horizontal) * @count(:vertical) }
+
 // Links between a mask's neighboring blocks, which never close a cycle.
 pub type Forest { pub readonly mask: read Mask, links: List<Links>, trees: UnionFind }
 
@@ -30,6 +32,15 @@ fn Forest.index(self, block: Block) -> Int { block.row * @mask.columns + block.c
 pub fn Forest.has(self, block: Block) -> Bool { @mask.has_block(block.column, block.row) }
 
 pub fn Forest.links_of(self, block: Block) -> Links { @links[@index(block)] }
+
+pub fn Forest.has_unlinked(self, block: Block) -> Bool {
+  @has(block) and @links_of(block) == Links {}
+}
+
+// How many blocks the mask measures along an axis.
+pub fn Forest.extent(self, axis: Axis) -> Int {
+  if axis is :horizontal { @mask.columns } else { @mask.rows }
+}
 
 // Whether a block and the next one on an axis are both in the mask.
 pub fn Forest.has_pair(self, block: Block, axis: Axis) -> Bool {
@@ -56,5 +67,21 @@ pub fn Forest.join(edit self, block: Block, axis: Axis) {
       @links[first].down = true
       @links[second].up = true
     }
+  }
+}
+
+// For each part of the mask, takes the other forest's tree if it has fewer elbows. Both forests
+// have to be fully grown, with one tree for each part.
+pub fn Forest.adopt_straighter_trees(edit self, other: Forest) {
+  require other.links.size == @links.size
+
+  parts = @trees.labels(@links.size)
+  var elbows_saved = List.filled(parts.size, 0)
+  for index, part in parts {
+    elbows_saved[part] += @links[index].elbows() - other.links[index].elbows()
+  }
+
+  for index, part in parts {
+    if elbows_saved[part] > 0 { @links[index] = other.links[index] }
   }
 }

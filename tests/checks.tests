@@ -32,3 +32,13 @@ pub fn spread(cells: [Cell], steps: Int) -> Int {
 
   furthest.ceil_div(steps)
 }
+
+pub fn turns(route: Route) -> Int {
+  cells = route.cells().list()
+  var count = 0
+  for step in 2..cells.size {
+    count += Int(cells[step].x != cells[step - 2].x and cells[step].y != cells[step - 2].y)
+  }
+
+  count
+}

@@ -1,5 +1,5 @@
-import meander { Cell, Mask, Place, Section }
-import ./checks { cell, expect_path_through, looked_up, share_a_side, spread }
+import meander { Cell, Favor, Mask, Place, Plan, Section }
+import ./checks { cell, expect_path_through, looked_up, spread, turns }
 import ./shapes { Outline, from_bits, outlined, speckled }
 
 // The model: floods the mask a cell at a time, starting each part from its first cell in reading
@@ -25,9 +25,15 @@ fn connected_parts(mask: Mask) -> List<List<Cell>> {
   parts
 }
 
+// Plans the mask both ways.
 fn expect_covered(mask: Mask) {
-  plan = meander.plan(mask)
   parts = connected_parts(mask)
+  (turning, straight) = (meander.plan(mask, :turns), meander.plan(mask, :straight_runs))
+  for plan in [turning, straight] { expect_route_for_each_part(mask, parts, plan) }
+  for index, route in straight.routes { expect turns(route) <= turns(turning.routes[index]) }
+}
+
+fn expect_route_for_each_part(mask: Mask, parts: [List<Cell>], plan: Plan) {
   expect plan.routes.size == parts.size
   for index, route in plan.routes {
     expect_path_through(route, Set.of(parts[index]))
@@ -69,7 +75,7 @@ test "an island in a lake gets its own route" {
 }
 
 test "a mask with no blocks has no routes" {
-  plan = meander.plan(Mask.parse(each("", "\n\n", "..\n..")))
+  plan = meander.plan(Mask.parse(each("", "\n\n", "..\n..")), each(Favor.all))
   expect plan.routes.is_empty() and plan.locate(cell(0, 0)) is none
 }
 

@@ -1,0 +1,63 @@
+// Grows trees whose routes have long straight runs and few turns.
+//
+// It covers the mask with straight strips of blocks, the longest first, and then links the strips
+// where that makes the fewest elbows. That's a good answer, but not always the best there is.
+
+import ./block { Axis, Block, Span }
+import ./compact
+import ./forest { Forest }
+import ./mask { Mask }
+
+// Grows one tree for each connected part of the mask.
+pub fn grow(mask: Mask) -> Forest {
+  // Starting from the compact trees means that no part ends up with more turns than they have.
+  var best = compact.grow(mask)
+  for preferred in Axis.all {
+    var forest = Forest.new(mask)
+    lay_strips(edit forest, preferred)
+    join_strips(edit forest)
+    best.adopt_straighter_trees(forest)
+  }
+
+  best
+}
+
+// Each round halves the length that a strip needs, and offers the preferred axis its strips first.
+fn lay_strips(edit forest: Forest, preferred: Axis) {
+  var shortest = 1
+  while 2 * shortest <= max(forest.mask.columns, forest.mask.rows) { shortest *= 2 }
+  while shortest >= 2 {
+    lay_strips_along(edit forest, preferred, shortest)
+    lay_strips_along(edit forest, preferred.other(), shortest)
+    shortest /= 2
+  }
+}
+
+// Makes a strip of each stretch of unlinked blocks that's long enough.
+fn lay_strips_along(edit forest: Forest, axis: Axis, shortest: Int) {
+  for line in 0..forest.extent(axis.other()) {
+    var rest = Span { start: 0, end: forest.extent(axis) }
+    while rest.size() >= shortest {
+      strip = rest.first_stretch(at => forest.has_unlinked(axis.block(at, line))) else break
+      rest.start = strip.end
+      if strip.size() < shortest { continue }
+      for at in strip.start..strip.end - 1 { forest.join(axis.block(at, line), axis) }
+    }
+  }
+}
+
+// The last round allows any link, so it leaves each part as one tree.
+fn join_strips(edit forest: Forest) {
+  for allowed_elbows in 0..=4 {
+    for row in 0..forest.mask.rows {
+      for column in 0..forest.mask.columns {
+        block = Block { column, row }
+        for axis in Axis.all {
+          if forest.has_pair(block, axis) and forest.new_elbows(block, axis) <= allowed_elbows {
+            forest.join(block, axis)
+          }
+        }
+      }
+    }
+  }
+}

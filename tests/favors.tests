@@ -1,0 +1,46 @@
+import meander { Favor, Mask }
+import ./checks { turns }
+import ./shapes { Outline, outlined }
+
+fn turns_of(mask: Mask, favor: Favor) -> List<Int> {
+  meander.plan(mask, favor).routes.map(route => turns(route))
+}
+
+test "straight runs follow a rectangle's longer side" {
+  (columns, rows) = each((30, 17), (17, 30), (40, 3), (2, 9))
+
+  // Each line of blocks is gone along and back, which takes four turns. The route's own two ends
+  // aren't turns, and the last cell may not have been one anyway.
+  most = 4 * min(columns, rows) - 1
+  expect turns_of(Mask.new(columns, rows, (_, _) => true), :straight_runs) is [count]
+    and most - 1 <= count <= most
+}
+
+test "each arm of an L gets runs in its own direction" {
+  // The arms are 10 blocks thick, so that makes 20 strips. Rows or columns alone would make 40.
+  expect turns_of(outlined(:elbow, 40), :straight_runs) is [count] and count <= 4 * 20
+}
+
+test "each part chooses its own direction" {
+  wide_and_tall = Mask.new(13, 7, (column, row) => column < 7 and row < 5 or column > 7)
+  expect turns_of(wide_and_tall, :straight_runs) is [wide, tall] and wide < 20 and tall < 20
+}
+
+test "favoring turns makes about every other cell a turn" {
+  route = meander.plan(outlined(each(Outline.all), 40), :turns).routes[0]
+  expect turns(route) * 100 >= route.size() * 40
+}
+
+// These are the turns of the closed loops that a separate prototype of the method found. With
+// strips along rows alone, the ring has 286 and the elbow has 160.
+test "favoring straight runs makes few turns in a solid shape" {
+  (outline, most) =
+    each((Outline.square, 160), (:disc, 204), (:ring, 268), (:triangle, 158), (:elbow, 78))
+  expect turns_of(outlined(outline, 40), :straight_runs) is [count] and count < most
+}
+
+test "turns are the default" {
+  mask = outlined(:disc, 9)
+  expect meander.plan(mask).routes[0].cells().list()
+    == meander.plan(mask, :turns).routes[0].cells().list()
+}
