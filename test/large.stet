@@ -1,0 +1,76 @@
+// Runs large shapes through the package as a user's program would, checks every step and prints how
+// long each job took. Its argument is the shapes' side in cells, which is 2,000 by default.
+import meander { Cell, Favor, Mask, Route }
+import random
+
+fn timed<T: Owned, E>(job: Str, cells: Int, work: fn() -> T fails E) -> T fails E {
+  start = Clock.monotonic()
+  result = work()
+  taken = Clock.monotonic() - start
+  Console.print("{job}: {taken.ms()} ms, or {taken.micros() * 1000 / max(cells, 1)} ns a cell")
+  result
+}
+
+fn check_steps(route: Route) {
+  var step = 0, last: Cell? = none
+  for cell in route.cells() {
+    if route.cell_at(step) != cell or route.step_at(cell) != step {
+      panic("the lookups disagree at step {step}")
+    }
+
+    if last is some(from) and (cell.x - from.x).abs() + (cell.y - from.y).abs() != 1 {
+      panic("there's a jump at step {step}")
+    }
+
+    last = cell
+    step += 1
+  }
+
+  if step != route.size() { panic("the walk ended after {step} steps") }
+}
+
+fn try_rectangle(width: Int, height: Int) {
+  route = meander.rectangle(width, height)
+  name = "{width} by {height} rectangle"
+  total = timed("{name}, walking", route.size(), () => {
+    var sum = 0
+    for cell in route.cells() { sum += cell.y * width + cell.x }
+    sum
+  })
+
+  if total != route.size() * (route.size() - 1) / 2 { panic("the {name} isn't filled") }
+  timed("{name}, both lookups", route.size(), () => check_steps(route))
+}
+
+fn try_mask(name: Str, mask: Mask, parts: Int?) {
+  var cells = 0
+  for row in 0..mask.rows {
+    for column in 0..mask.columns { cells += 4 * Int(mask.has_block(column, row)) }
+  }
+
+  for favor in Favor.all {
+    plan = timed("{name}, planning {favor.name}", cells, () => meander.plan(mask, favor))
+    if plan.routes.sum(route => route.size()) != cells { panic("the {name} isn't covered") }
+    if parts is some(count) and plan.routes.size != count { panic("the {name} has the wrong parts") }
+    for route in plan.routes { check_steps(route) }
+  }
+}
+
+fn main() {
+  side = if Env.args() is [given] { given.to_int() else panic("the side isn't a number") } else { 2000 }
+  try_rectangle(side + 1, side)
+  try_rectangle(2, side * side / 2 + 1)
+
+  blocks = side / 2
+  var rng = random.new(1)
+  try_mask("square", Mask.new(blocks, blocks, (_, _) => true), 1)
+  try_mask("triangle", Mask.new(blocks, blocks, (column, row) => column <= row), 1)
+  try_mask("corridor", Mask.new(1, blocks * blocks, (_, _) => true), 1)
+  try_mask("speckles", Mask.new(blocks, blocks, (_, _) => rng.below(10) < 7), none)
+
+  chessboard = Mask.new(blocks, blocks, (column, row) => (column + row) % 2 == 0)
+  try_mask("chessboard", chessboard, (blocks * blocks).ceil_div(2))
+
+  nested = Mask.new(blocks, blocks, (column, row) => max(column, row) % 2 == 0)
+  try_mask("nested corners", nested, blocks.ceil_div(2))
+}
