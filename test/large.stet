@@ -51,13 +51,21 @@ fn try_mask(name: Str, mask: Mask, parts: Int?) {
   for favor in Favor.all {
     plan = timed("{name}, planning {favor.name}", cells, () => meander.plan(mask, favor))
     if plan.routes.sum(route => route.size()) != cells { panic("the {name} isn't covered") }
-    if parts is some(count) and plan.routes.size != count { panic("the {name} has the wrong parts") }
+    if parts is some(count) and plan.routes.size != count {
+      panic("the {name} has the wrong parts")
+    }
+
     for route in plan.routes { check_steps(route) }
   }
 }
 
 fn main() {
-  side = if Env.args() is [given] { given.to_int() else panic("the side isn't a number") } else { 2000 }
+  side = if Env.args() is [given] {
+    given.to_int() else panic("the side isn't a number")
+  } else {
+    2000
+  }
+
   try_rectangle(side + 1, side)
   try_rectangle(2, side * side / 2 + 1)
 
