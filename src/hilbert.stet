@@ -8,15 +8,19 @@
 // and the breadth is even. The cuts never make such a piece from another kind. If the whole
 // rectangle is one, its last piece is crossed sideways, so that no diagonal move is needed.
 
-part hilbert_walk
+part hilbert_walk, hilbert_proofs
 
-import ./cell { Cell }
+import ./cell { Cell, share_a_side }
 import ./problem { Problem }
 
 pub type Rectangle { pub readonly width: Int, pub readonly height: Int }
   where width >= 0 and height >= 0
+  claim @width * @height <= Int.max_value()
 
 pub fn Rectangle.new(width: Int, height: Int) -> Rectangle fails Problem {
+  claim succeeds == (width >= 0 and height >= 0 and width * height <= Int.max_value())
+  claim if succeeds { result.width == width and result.height == height }
+
   if width < 0 or height < 0 { fail :negative_size }
   if width.checked_mul(height) is none { fail :too_large }
   Rectangle { width, height }
@@ -28,6 +32,9 @@ pub fn Rectangle.size(self) -> Int { @width * @height }
 fn Rectangle.is_tall(self) -> Bool { @height > @width }
 
 pub fn Rectangle.cell_at(self, step: Int) -> Cell? {
+  claim (result is not none) == (0 <= step < @width * @height)
+  claim if result is some(cell) { @step_at(cell) == step }
+
   if not (0 <= step < @size()) { return none }
   if @is_tall() {
     cell_in_piece(@height, @width, step).transposed()
@@ -37,6 +44,8 @@ pub fn Rectangle.cell_at(self, step: Int) -> Cell? {
 }
 
 pub fn Rectangle.step_at(self, cell: Cell) -> Int? {
+  claim (result is not none) == (0 <= cell.x < @width and 0 <= cell.y < @height)
+
   if not (0 <= cell.x < @width and 0 <= cell.y < @height) { return none }
   if @is_tall() {
     step_in_piece(@height, @width, cell.transposed())
@@ -67,7 +76,14 @@ fn cut(length: Int, breadth: Int) -> Cut {
 // An even number that's as near as can be to half of n.
 fn even_half(n: Int) -> Int { n / 2 + n / 2 % 2 }
 
+// allow(deep-input): a cut about halves a piece, so even the largest needs fewer than 100.
 fn cell_in_piece(length: Int, breadth: Int, step: Int) -> Cell {
+  proved require is_piece(length, breadth) and 0 <= step < length * breadth
+  decreases effort(length, breadth)
+  claim terminates
+  claim is_inside(length, breadth, result)
+  claim step_in_piece(length, breadth, result) == step
+
   match cut(length, breadth) {
     :line => Cell { x: step, y: 0 }
     :sideways => cell_in_piece(breadth, length, step).transposed()
@@ -93,7 +109,13 @@ fn cell_in_piece(length: Int, breadth: Int, step: Int) -> Cell {
   }
 }
 
+// allow(deep-input): a cut about halves a piece, so even the largest needs fewer than 100.
 fn step_in_piece(length: Int, breadth: Int, cell: Cell) -> Int {
+  proved require is_piece(length, breadth) and is_inside(length, breadth, cell)
+  decreases effort(length, breadth)
+  claim terminates
+  claim 0 <= result < length * breadth
+
   match cut(length, breadth) {
     :line => cell.x
     :sideways => step_in_piece(breadth, length, cell.transposed())
