@@ -70,6 +70,14 @@ pub fn Route.step_at(self, cell: Cell) -> Int? {
 // Cuts the route into `count` sections, in order. If its cells don't divide evenly, the first
 // sections are one cell longer, and if there are too few of them, the last sections are empty.
 pub fn Route.sections(self, count: Int) -> List<Section> fails Problem {
+  claim succeeds == (1 <= count <= 1 << 56)
+  claim if succeeds { result.size == count and sections.covers(result, @size()) }
+  claim if succeeds {
+    every a in result {
+      every b in result { a.size() <= b.size() + 1 }
+    }
+  }
+
   sections.divide(@size(), count)
 }
 

@@ -17,7 +17,12 @@ pub fn grow(mask: Mask) -> Forest {
 }
 
 // The area is `along` on the axis, and `across` on the other one.
+// allow(deep-input): each cut halves a side, and a side has at most 2^32 blocks.
 fn grow_within(edit forest: Forest, axis: Axis, along: Span, across: Span) {
+  require along.start <= along.end and across.start <= across.end
+  decreases (along.size() + across.size(), 1)
+  claim terminates
+
   if along.size() * across.size() < 2 { return }
 
   // Without its empty margins, the area is cut through the middle of what's really in it.
@@ -31,6 +36,9 @@ fn grow_within(edit forest: Forest, axis: Axis, along: Span, across: Span) {
 }
 
 fn grow_halves(edit forest: Forest, axis: Axis, along: Span, across: Span) {
+  require along.start <= along.end and across.start <= across.end
+  decreases (along.size() + across.size(), 0)
+
   if along.size() < 2 { return }
 
   middle = along.start + along.size() / 2
@@ -41,6 +49,8 @@ fn grow_halves(edit forest: Forest, axis: Axis, along: Span, across: Span) {
 
 // What's left of `along` without the empty lines at its ends.
 fn trimmed(forest: Forest, axis: Axis, along: Span, across: Span) -> Span {
+  claim if along.start <= along.end { along.start <= result.start <= result.end <= along.end }
+
   var start = along.start, end = along.end
   while start < end and is_empty_line(forest, axis, start, across) { start += 1 }
   while start < end and is_empty_line(forest, axis, end - 1, across) { end -= 1 }

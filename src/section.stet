@@ -5,15 +5,35 @@ pub data Section { start: Int, end: Int }
 
 pub fn Section.size(self) -> Int { @end - @start }
 
+// Whether the sections follow one another from 0 to `total`, with no gap or overlap.
+pub spec fn covers(sections: [Section], total: Int) -> Bool {
+  (every section in sections { 0 <= section.start <= section.end <= total })
+    and (every i in 1..sections.size { sections[i].start == sections[i - 1].end })
+    and if sections.is_empty() {
+      total == 0
+    } else {
+      sections[0].start == 0 and sections[sections.size - 1].end == total
+    }
+}
+
 // Cuts the steps below `total` into `count` sections. The first ones take a step each of what's
 // left over.
 pub fn divide(total: Int, count: Int) -> List<Section> fails Problem {
   require total >= 0
+  claim succeeds == (1 <= count <= 1 << 56)
+  claim if succeeds { result.size == count and covers(result, total) }
+  claim if succeeds {
+    every section in result { total / count <= section.size() <= total / count + 1 }
+  }
 
   if count < 1 { fail :no_sections }
   if Size.of(count) is none { fail :too_large }
   var sections = List<Section>(), start = 0
   for index in 0..count {
+    invariant sections.size == index and covers(sections, start)
+    invariant start == index * (total / count) + min(index, total % count)
+    invariant every section in sections { total / count <= section.size() <= total / count + 1 }
+
     end = start + total / count + Int(index < total % count)
     sections.push(Section { start, end })
     start = end
