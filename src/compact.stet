@@ -10,6 +10,8 @@ import ./mask { Mask }
 
 // Grows one tree for each connected part of the mask.
 pub fn grow(mask: Mask) -> Forest {
+  claim result.mask == mask
+
   var forest = Forest.new(mask)
   (columns, rows) = (Span { start: 0, end: mask.columns }, Span { start: 0, end: mask.rows })
   grow_within(edit forest, :horizontal, columns, rows)
@@ -22,6 +24,7 @@ fn grow_within(edit forest: Forest, axis: Axis, along: Span, across: Span) {
   require along.start <= along.end and across.start <= across.end
   decreases (along.size() + across.size(), 1)
   claim terminates
+  claim forest.mask == old forest.mask
 
   if along.size() * across.size() < 2 { return }
 
@@ -38,6 +41,7 @@ fn grow_within(edit forest: Forest, axis: Axis, along: Span, across: Span) {
 fn grow_halves(edit forest: Forest, axis: Axis, along: Span, across: Span) {
   require along.start <= along.end and across.start <= across.end
   decreases (along.size() + across.size(), 0)
+  claim forest.mask == old forest.mask
 
   if along.size() < 2 { return }
 

@@ -21,9 +21,24 @@ fn Links.elbows(self) -> Int { @count(:horizontal) * @count(:vertical) }
 
 // Links between a mask's neighboring blocks, which never close a cycle.
 pub type Forest { pub readonly mask: read Mask, links: List<Links>, trees: UnionFind }
+  claim @links.size == @mask.columns * @mask.rows
+
+  // No link leads out of the mask.
+  claim every index, links in @links {
+    stay_in(@mask, links, Block { column: index % @mask.columns, row: index / @mask.columns })
+  }
+
+pub spec fn stay_in(mask: Mask, links: Links, block: Block) -> Bool {
+  (if links.left { mask.has_block(block.column - 1, block.row) })
+    and (if links.right { mask.has_block(block.column + 1, block.row) })
+    and (if links.up { mask.has_block(block.column, block.row - 1) })
+    and (if links.down { mask.has_block(block.column, block.row + 1) })
+}
 
 // Each block starts as a tree by itself.
 pub fn Forest.new(mask: Mask) -> Forest {
+  claim result.mask == mask
+
   Forest { mask, links: List.filled(mask.columns * mask.rows, Links {}), trees: UnionFind.new() }
 }
 
@@ -31,7 +46,11 @@ fn Forest.index(self, block: Block) -> Int { block.row * @mask.columns + block.c
 
 pub fn Forest.has(self, block: Block) -> Bool { @mask.has_block(block.column, block.row) }
 
-pub fn Forest.links_of(self, block: Block) -> Links { @links[@index(block)] }
+pub fn Forest.links_of(self, block: Block) -> Links {
+  claim if @has(block) { stay_in(@mask, result, block) }
+
+  @links[@index(block)]
+}
 
 pub fn Forest.has_unlinked(self, block: Block) -> Bool {
   @has(block) and @links_of(block) == Links {}
@@ -55,6 +74,7 @@ pub fn Forest.new_elbows(self, block: Block, axis: Axis) -> Int {
 // Links a pair of blocks, unless they're in the same tree already.
 pub fn Forest.join(edit self, block: Block, axis: Axis) {
   require @has_pair(block, axis)
+  claim @mask == old @mask
 
   (first, second) = (@index(block), @index(block.next(axis)))
   if not @trees.union(first, second) { return }
@@ -73,7 +93,8 @@ pub fn Forest.join(edit self, block: Block, axis: Axis) {
 // For each part of the mask, takes the other forest's tree if it has fewer elbows. Both forests
 // have to be fully grown, with one tree for each part.
 pub fn Forest.adopt_straighter_trees(edit self, other: Forest) {
-  require other.links.size == @links.size
+  proved require other.mask == @mask
+  claim @mask == old @mask
 
   parts = @trees.labels(@links.size)
   var elbows_saved = List.filled(parts.size, 0)

@@ -10,6 +10,8 @@ import ./mask { Mask }
 
 // Grows one tree for each connected part of the mask.
 pub fn grow(mask: Mask) -> Forest {
+  claim result.mask == mask
+
   // Starting from the compact trees means that no part ends up with more turns than they have.
   var best = compact.grow(mask)
   for preferred in Axis.all {
