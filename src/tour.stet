@@ -1,9 +1,11 @@
 // The loops that wind around a forest's trees, stored for lookups.
 
+part tour_proofs
+
 import ./block { Block }
-import ./cell { Cell }
+import ./cell { Cell, share_a_side }
 import ./forest { Forest }
-import ./section { Section }
+import ./section { Section, covers }
 
 const unvisited = -1
 
@@ -18,9 +20,20 @@ pub type Tour {
   steps: List<Int>,
   pub readonly loops: List<Section>,
 }
+  claim @width >= 0 and @height >= 0 and @steps.size == @width * @height
+  claim are_inverse(@order, @steps)
+  claim covers(@loops, @order.size)
+  claim every later in 0..@loops.size {
+    every earlier in 0..later { @loops[earlier].end <= @loops[later].start }
+  }
+  claim every steps in @loops { is_unbroken(@order, @width, steps.start, steps.end) }
 
 // Goes clockwise around each tree, from the leftmost cell of its top row.
 pub fn wind(forest: Forest) -> Tour {
+  claim every cell: Cell {
+    (result.step_at(cell) is not none) == forest.mask.has_cell(cell)
+  }
+
   (width, height) = (2 * forest.mask.columns, 2 * forest.mask.rows)
   var tour = Tour {
     width,
@@ -31,20 +44,56 @@ pub fn wind(forest: Forest) -> Tour {
   }
 
   for index in 0..width * height {
+    invariant tour.width == width and tour.height == height
+    invariant every visited in tour.order { forest.mask.has_cell(cell_of(visited, width)) }
+    invariant every passed in 0..index {
+      if forest.mask.has_cell(cell_of(passed, width)) { tour.steps[passed] != unvisited }
+    }
+
     if tour.steps[index] != unvisited { continue }
     cell = Cell { x: index % width, y: index / width }
     if forest.mask.has_cell(cell) { tour.add_loop(forest, cell) }
+  }
+
+  prove every cell: Cell {
+    (tour.step_at(cell) is not none) == forest.mask.has_cell(cell)
+  } by {
+    index_leads_back(cell, width, height)
   }
 
   tour
 }
 
 fn Tour.add_loop(edit self, forest: Forest, first: Cell) {
+  proved require @width == 2 * forest.mask.columns and @height == 2 * forest.mask.rows
+  proved require forest.mask.has_cell(first)
+  proved require every visited in @order { forest.mask.has_cell(cell_of(visited, @width)) }
+  claim @width == old @width and @height == old @height
+  claim every visited in @order { forest.mask.has_cell(cell_of(visited, @width)) }
+  claim @steps[index_of(first, @width)] != unvisited
+  claim every index, step in old @steps { step == unvisited or @steps[index] == step }
+
   start = @order.size
   var cell = first
-  while @steps[@index_of(cell)] == unvisited {
-    @steps[@index_of(cell)] = @order.size
-    @order.push(@index_of(cell))
+  while @steps[index_of(cell, @width)] == unvisited {
+    invariant @steps.size == old @steps.size and are_inverse(@order, @steps)
+    invariant forest.mask.has_cell(cell)
+    invariant every visited in @order { forest.mask.has_cell(cell_of(visited, @width)) }
+    invariant every index, step in old @steps { step == unvisited or @steps[index] == step }
+    invariant @order.size >= start
+    invariant every steps in @loops { is_unbroken(@order, @width, steps.start, steps.end) }
+    invariant is_unbroken(@order, @width, start, @order.size)
+    invariant if @order.size == start {
+      cell == first
+    } else {
+      @steps[index_of(first, @width)] != unvisited
+        and share_a_side(cell_of(@order[@order.size - 1], @width), cell)
+    }
+
+    proof index_leads_back(cell, @width, @height)
+    index = index_of(cell, @width)
+    @steps[index] = @order.size
+    @order.push(index)
     cell = next_cell(forest, cell)
   }
 
@@ -53,6 +102,10 @@ fn Tour.add_loop(edit self, forest: Forest, first: Cell) {
 
 // The route circles each block clockwise, but where a link is in its way, it follows that instead.
 fn next_cell(forest: Forest, cell: Cell) -> Cell {
+  claim if forest.mask.has_cell(cell) {
+    forest.mask.has_cell(result) and share_a_side(cell, result)
+  }
+
   Cell { x, y } = cell
   links = forest.links_of(Block { column: x / 2, row: y / 2 })
   match (x % 2, y % 2) {
@@ -63,25 +116,27 @@ fn next_cell(forest: Forest, cell: Cell) -> Cell {
   }
 }
 
-fn Tour.index_of(self, cell: Cell) -> Int { cell.y * @width + cell.x }
+fn index_of(cell: Cell, width: Int) -> Int { cell.y * width + cell.x }
 
 pub fn Tour.size(self) -> Int { @order.size }
 
 pub fn Tour.cell_at(self, step: Int) -> Cell {
   require 0 <= step < @size()
+  claim @step_at(result) == step
 
   Cell { x: @order[step] % @width, y: @order[step] / @width }
 }
 
 pub fn Tour.step_at(self, cell: Cell) -> Int? {
   if not (0 <= cell.x < @width and 0 <= cell.y < @height) { return none }
-  step = @steps[@index_of(cell)]
+  step = @steps[index_of(cell, @width)]
   if step == unvisited { none } else { step }
 }
 
 // The index of the loop that a step belongs to.
 pub fn Tour.loop_at(self, step: Int) -> Int {
   require 0 <= step < @size()
+  claim 0 <= result < @loops.size and @loops[result].start <= step < @loops[result].end
 
   @loops.partition_point(steps => steps.end <= step)
 }
