@@ -2,6 +2,8 @@
 
 pub module
 
+part laws
+
 import ./src/cell as cells
 import ./src/compact
 import ./src/hilbert { Rectangle }
@@ -9,7 +11,7 @@ import ./src/mask as masks
 import ./src/problem
 import ./src/section as sections
 import ./src/straight
-import ./src/tour { Tour, wind }
+import ./src/tour as tours { Tour }
 
 // A cell of the grid. The top left one is (0, 0), x counts to the right and y counts down.
 pub type Cell = cells.Cell
@@ -26,6 +28,7 @@ pub type Problem = problem.Problem
 // A path that visits each of its cells once, and only moves between cells that share a side. Its
 // steps are numbered from 0.
 pub type Route { shape: Shape }
+  claim if @shape is :part(tour, steps) { tour.loops.has(steps) }
 
 // A part of a mask is one section of the tour that all of its parts share.
 type Shape = rectangle(Rectangle) | part(Frozen<Tour>, Section)
@@ -33,6 +36,14 @@ type Shape = rectangle(Rectangle) | part(Frozen<Tour>, Section)
 // The route through a rectangle of cells, which starts at (0, 0). It isn't stored, so the rectangle
 // may have as many cells as an Int can count.
 pub fn rectangle(width: Int, height: Int) -> Route fails Problem {
+  claim succeeds == (width >= 0 and height >= 0 and width * height <= Int.max_value())
+  claim if succeeds { result.size() == width * height }
+  claim if succeeds {
+    every cell: Cell {
+      (result.step_at(cell) is not none) == (0 <= cell.x < width and 0 <= cell.y < height)
+    }
+  }
+
   Route { shape: :rectangle(Rectangle.new(width, height)) }
 }
 
@@ -123,6 +134,10 @@ fn Route.walk(self, section: Section) -> Cells {
 // in the order that reading the mask line by line comes to them. Each starts at the leftmost cell
 // of its top row, and ends just below that.
 pub type Plan { pub readonly routes: List<Route>, tour: Frozen<Tour> }
+  claim @routes.size == @tour.loops.size
+  claim every index, route in @routes {
+    route.shape is :part(tour, steps) and identical(tour, @tour) and steps == @tour.loops[index]
+  }
 
 // Where a plan visits a cell: an index in its `routes`, and a step of that route.
 pub data Place { route: Int, step: Int }
@@ -136,12 +151,14 @@ pub type Favor =
 
 // Plans the routes through a mask.
 pub fn plan(mask: Mask, favor: Favor = :turns) -> Plan {
+  claim every cell: Cell { (result.locate(cell) is not none) == mask.has_cell(cell) }
+
   forest = match favor {
     :turns => compact.grow(mask)
     :straight_runs => straight.grow(mask)
   }
 
-  tour = Frozen.of(wind(forest))
+  tour = Frozen.of(tours.wind(forest))
   Plan { routes: tour.loops.map(steps => Route { shape: :part(tour, steps) }), tour }
 }
 
