@@ -49,6 +49,8 @@ pub fn rectangle(width: Int, height: Int) -> Route fails Problem {
 
 // How many cells the route visits.
 pub fn Route.size(self) -> Int {
+  claim never panics
+
   match @shape {
     :rectangle(area) => area.size()
     :part(_, steps) => steps.size()
@@ -57,6 +59,8 @@ pub fn Route.size(self) -> Int {
 
 // Where the route is at a step, or none if it has no such step.
 pub fn Route.cell_at(self, step: Int) -> Cell? {
+  claim never panics except ["deep recursion"]
+
   match @shape {
     :rectangle(area) => area.cell_at(step)
     :part(tour, steps) => if 0 <= step < steps.size() {
@@ -69,6 +73,8 @@ pub fn Route.cell_at(self, step: Int) -> Cell? {
 
 // When the route visits a cell, or none if it never does.
 pub fn Route.step_at(self, cell: Cell) -> Int? {
+  claim never panics except ["deep recursion"]
+
   match @shape {
     :rectangle(area) => area.step_at(cell)
     :part(tour, steps) => {
@@ -164,6 +170,8 @@ pub fn plan(mask: Mask, favor: Favor = :turns) -> Plan {
 
 // Which route visits a cell and when, or none if the cell isn't in the mask.
 pub fn Plan.locate(self, cell: Cell) -> Place? {
+  claim never panics
+
   step = try @tour.step_at(cell)
   route = @tour.loop_at(step)
   Place { route, step: step - @tour.loops[route].start }
