@@ -116,6 +116,7 @@ pub proof fn cell_is_found_again(area: Rectangle, cell: Cell) {
     if area.is_tall() {
       step_leads_back(area.height, area.width, cell.transposed())
     } else {
+      // A wide rectangle is a piece as it stands.
       step_leads_back(area.width, area.height, cell)
     }
   }

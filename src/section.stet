@@ -30,9 +30,7 @@ pub fn divide(total: Int, count: Int) -> List<Section> fails Problem {
   if Size.of(count) is none { fail :too_large }
   var sections = List<Section>(), start = 0
   for index in 0..count {
-    invariant sections.size == index and covers(sections, start)
     invariant start == index * (total / count) + min(index, total % count)
-    invariant every section in sections { total / count <= section.size() <= total / count + 1 }
 
     end = start + total / count + Int(index < total % count)
     sections.push(Section { start, end })

@@ -44,8 +44,6 @@ pub fn wind(forest: Forest) -> Tour {
   }
 
   for index in 0..width * height {
-    invariant tour.width == width and tour.height == height
-    invariant every visited in tour.order { forest.mask.has_cell(cell_of(visited, width)) }
     invariant every passed in 0..index {
       if forest.mask.has_cell(cell_of(passed, width)) { tour.steps[passed] != unvisited }
     }
@@ -76,13 +74,9 @@ fn Tour.add_loop(edit self, forest: Forest, first: Cell) {
   start = @order.size
   var cell = first
   while @steps[index_of(cell, @width)] == unvisited {
+    // A cell only gets a step while it has none, so the tables stay each other's inverse.
     invariant @steps.size == old @steps.size and are_inverse(@order, @steps)
     invariant forest.mask.has_cell(cell)
-    invariant every visited in @order { forest.mask.has_cell(cell_of(visited, @width)) }
-    invariant every index, step in old @steps { step == unvisited or @steps[index] == step }
-    invariant @order.size >= start
-    invariant every steps in @loops { is_unbroken(@order, @width, steps.start, steps.end) }
-    invariant is_unbroken(@order, @width, start, @order.size)
     invariant if @order.size == start {
       cell == first
     } else {

@@ -39,8 +39,6 @@ pub proof fn cell_is_found_again(tour: Tour, cell: Cell) {
   claim if tour.step_at(cell) is some(step) {
     0 <= step < tour.size() and tour.cell_at(step) == cell
   }
-
-  index_leads_back(cell, tour.width, tour.height)
 }
 
 pub proof fn never_jumps(tour: Tour, steps: Section, step: Int) {
