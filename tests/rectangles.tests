@@ -32,6 +32,23 @@ test "an odd length and an even breadth need no diagonal" {
     == [cell(0, 0), cell(1, 0), cell(2, 0), cell(2, 1), cell(1, 1), cell(0, 1)]
 }
 
+test "a route ends across its longer side, unless that's odd and the other side is even" {
+  for long in 1..=40 {
+    for short in 1..=long {
+      last = meander.rectangle(long, short).cell_at(long * short - 1) else panic("no last step")
+      expect if long % 2 == 1 and short % 2 == 0 {
+        last.y == short - 1
+      } else {
+        last == cell(long - 1, 0)
+      }
+
+      if short < long {
+        expect meander.rectangle(short, long).cell_at(long * short - 1) == cell(last.y, last.x)
+      }
+    }
+  }
+}
+
 // The textbook way to find a point of Hilbert's curve, two bits of the step at a time.
 fn hilbert_point(side: Int, step: Int) -> Cell {
   var x = 0, y = 0, rest = step, size = 1
