@@ -19,3 +19,14 @@
 5. Sections cover the whole route, in order, and none is more than a cell longer than another.
 6. A route stays close to where it just was, unless I asked for straight runs.
 7. Asking for straight runs never gives me more turns than asking for turns.
+
+## Other rules that a user would notice
+- Blocks that only touch at a corner are in different parts.
+- A mask's routes come in the order that reading it line by line reaches their parts. Each goes
+  clockwise from the leftmost cell of its top row, and ends just below that cell.
+- The same mask and favor always give the same routes, but changing one part may change another's.
+- A rectangle's route ends at the other end of its longer side, or of its top if it's square. If that
+  side is odd and the other is even, no route can, and it ends somewhere on the opposite edge.
+- A rectangle with a side of 0 has a route with no steps, and a mask with no blocks has no routes.
+- The longer sections come first. If there are more sections than cells, the last ones are empty.
+- In a mask's picture, the blocks past the end of a short line are left out.

@@ -1,2 +1,100 @@
 # meander
-One path through every cell of a rectangle, or of a mask made of two-by-two blocks.
+One path through every cell, for plotters, infill planners and image scanners. Give it a rectangle of
+any proportions, or a mask made of two-by-two blocks. You get a route that only moves between cells
+that share a side, lookups between its steps and its cells, and sections of equal length.
+
+```text
+o─┐ ┌─────┐ ┌─────┐ ┌───────┐ ┌───────┐ ┌───┐ ┌─┐
+┌─┘ └─┐ ┌─┘ └─┐ ┌─┘ └─┐ ┌───┘ └───┐ ┌─┘ └─┐ └─┘ │
+└─────┘ └─┐ ┌─┘ └─────┘ └─┐ ┌───┐ │ └─┐ ┌─┘ ┌─┐ │
+┌─────┐ ┌─┘ └─┐ ┌─────┐ ┌─┘ └─┐ │ │ ┌─┘ └─┐ │ └─┘
+└─┐ ┌─┘ └─┐ ┌─┘ └─┐ ┌─┘ └─────┘ └─┘ └─────┘ └───┐
+┌─┘ └─────┘ └─────┘ └─┐ ┌─┐ ┌─────┐ ┌─────┐ ┌───┘
+└───┐ ┌─────────┐ ┌───┘ │ │ └─┐ ┌─┘ └─┐ ┌─┘ │ ┌─┐
+┌───┘ └───┐ ┌───┘ └───┐ │ └───┘ └─┐ ┌─┘ └─┐ └─┘ │
+│ ┌─┐ ┌─┐ │ │ ┌─┐ ┌─┐ │ └───┐ ┌───┘ └─┐ ┌─┘ ┌─┐ │
+└─┘ └─┘ └─┘ └─┘ └─┘ └─┘ o───┘ └───────┘ └───┘ └─┘
+```
+
+## Using it
+Add this folder to your project with `stet add PATH/TO/THIS/FOLDER local/meander`.
+
+```stet
+import local/meander { Cell, Mask }
+
+fn main() {
+  // A rectangle is measured in cells.
+  route = meander.rectangle(25, 10)
+  if route.step_at(Cell { x: 3, y: 2 }) is some(step) and route.cell_at(step + 1) is some(next) {
+    Console.print("(3, 2) is step {step}, and then comes ({next.x}, {next.y})")
+  }
+
+  for section in route.sections(3) {
+    Console.print("{route.cells_in(section).count()} cells from step {section.start}")
+  }
+
+  // A mask is measured in blocks, so each # is four cells. This one has two parts.
+  mask = Mask.parse("##.#\n#..#")
+  for piece in meander.plan(mask, :straight_runs).routes {
+    var line = "pen down:"
+    for cell in piece.cells() { line.add(" {cell.x},{cell.y}") }
+    Console.print(line)
+  }
+}
+```
+
+That prints:
+
+```text
+(3, 2) is step 7, and then comes (3, 1)
+84 cells from step 0
+83 cells from step 84
+83 cells from step 167
+pen down: 0,0 1,0 2,0 3,0 3,1 2,1 1,1 1,2 1,3 0,3 0,2 0,1
+pen down: 6,0 7,0 7,1 7,2 7,3 6,3 6,2 6,1
+```
+
+demo/main.stet draws some routes in the terminal. Build and run it with
+`stet build demo/main.stet -o tmp/demo && tmp/demo`.
+
+| Call | What it gives |
+|-|-|
+| `rectangle(width, height)` | A `Route` in the manner of a Hilbert curve, from (0, 0) |
+| `Mask.new(columns, rows, (column, row) => …)` | A `Mask` of the blocks that your function says are included |
+| `Mask.parse(picture)` | A `Mask` from lines of `#` for a block, and `.` or a space for a gap |
+| `plan(mask, favor)` | A `Plan`, whose `routes` has a `Route` for each connected part. `favor` is `:turns`, the default, or `:straight_runs` |
+| `plan.locate(cell)` | The index of the `route` that visits the cell and the `step`, or none |
+| `route.size()` | How many cells it visits |
+| `route.cell_at(step)`, `route.step_at(cell)` | The one from the other, or none if it isn't on the route |
+| `route.sections(count)` | That many runs of steps, whose lengths differ by at most one |
+| `route.cells()`, `route.cells_in(section)` | The cells in order, for a `for` loop or `.list()` |
+
+The top left cell is (0, 0), y counts down, and steps count from 0. With `:turns`, a route turns at
+about every other cell and stays close to where it just was. With `:straight_runs`, it has long lines
+and few turns, though not always the fewest possible. A call fails with a `Problem` if a size is
+negative or too large, a picture has some other character, `count` is below 1, or a section lies
+outside the route.
+
+A rectangle's route isn't stored, so it may have up to 2^63 - 1 cells. A lookup takes logarithmic
+time, which was about 150 ns among 100 million cells, and going through them in order took about 10 ns
+each. A mask's routes are stored, in about 16 bytes for each cell of its grid, and a lookup on one takes
+constant time. Planning a full mask of 100 million cells took 4 s for turns and 14 s for straight
+runs, and a speckled one took 4 s and 32 s. A mask's grid may have up to 2^32 blocks.
+
+## What's proved
+These are proved of `cell_at`, `step_at`, `locate` and `sections`, for every size and both favors.
+- A rectangle's route visits each of its cells exactly once, and no other cell.
+- A plan's routes together visit each cell of the mask exactly once, and no other cell.
+- Looking up a step's cell and then that cell's step gives the step back, and the other way around.
+  `locate` agrees with the routes. No lookup overflows or reads out of range.
+- Every move is to a cell that shares a side with the last one, in rectangles and in masks. So no
+  route can cross from one part of a mask to another.
+- Sections cover the route in order, with no gap or overlap, and their lengths differ by at most one.
+
+## What's only tested
+- Planning finishes, and gives each connected part just one route, which ends beside its start. That's
+  compared with a flood fill, on every mask of four by three blocks and on larger ones.
+- A mask has the cells that you described to `Mask.new` or `Mask.parse`.
+- `cells` and `cells_in` give the same cells as `cell_at`.
+- Routes are compact, and a square whose side is a power of two gets Hilbert's own curve.
+- Favoring straight runs gives few turns, and never more than favoring turns does.
