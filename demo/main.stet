@@ -1,6 +1,5 @@
 // A program that uses the package. It draws a rectangle's route and its sections, and then the
 // routes through a mask, both ways.
-import arrays
 import meander { Cell, Favor, Mask, Route }
 
 const picture = """
@@ -13,14 +12,17 @@ const picture = """
   ..#######.....
   """
 
-// Draws a cell and the gap to its right, with a line toward each neighbor that's a step away.
-fn glyph(route: Route, cell: Cell) -> Text {
-  step = route.step_at(cell) else return "  "
-  [left, right, up, down] = arrays.map([(-1, 0), (1, 0), (0, -1), (0, 1)], ((x, y)) => {
-    route.step_at(Cell { x: cell.x + x, y: cell.y + y }) is some(other)
-      and (other - step).abs() == 1
-  })
+// Whether the route moves between a cell and one at an offset from it, in either direction.
+fn joins(route: Route, cell: Cell, x: Int, y: Int) -> Bool {
+  route.step_at(cell) is some(step)
+    and route.step_at(Cell { x: cell.x + x, y: cell.y + y }) is some(other)
+    and (other - step).abs() == 1
+}
 
+// Draws one of the route's cells, and the gap to its right.
+fn glyph(route: Route, cell: Cell) -> Text {
+  (left, right) = (joins(route, cell, -1, 0), joins(route, cell, 1, 0))
+  (up, down) = (joins(route, cell, 0, -1), joins(route, cell, 0, 1))
   line(left, right, up, down) + if right { "─" } else { " " }
 }
 
