@@ -3,9 +3,12 @@
 // It cuts the mask in half, grows the trees of each half, and links those near the middle of the
 // seam. So a route finishes one neighborhood before it moves on, at every scale, and no trunk runs
 // along an edge where the route would have to follow it in a straight line.
+//
+// A cut that passes close to an edge shaves off a sliver. Grown by itself, that would be just such
+// a trunk. So it's left in short pieces, and each is linked to the ground that it was cut from.
 
 import ./block { Axis, Span }
-import ./forest { Forest }
+import ./forest { Forest, most_new_elbows }
 import ./mask { Mask }
 
 // Grows one tree for each connected part of the mask.
@@ -15,6 +18,9 @@ pub fn grow(mask: Mask) -> Forest {
   var forest = Forest.new(mask)
   (columns, rows) = (Span { start: 0, end: mask.columns }, Span { start: 0, end: mask.rows })
   grow_within(edit forest, :horizontal, columns, rows)
+
+  // Slivers that lie side by side may each have been left for the other to hold together.
+  forest.join_pairs(most_new_elbows)
   forest
 }
 
@@ -48,7 +54,7 @@ fn grow_halves(edit forest: Forest, axis: Axis, along: Span, across: Span) {
   middle = along.start + along.size() / 2
   grow_within(edit forest, axis, Span { ..along, end: middle }, across)
   grow_within(edit forest, axis, Span { ..along, start: middle }, across)
-  stitch(edit forest, axis, middle - 1, across)
+  stitch(edit forest, axis, middle - 1, across, along.size())
 }
 
 // What's left of `along` without the empty lines at its ends.
@@ -69,17 +75,66 @@ fn is_empty_line(forest: Forest, axis: Axis, line: Int, across: Span) -> Bool {
   true
 }
 
-// Joins the trees on the two sides of the seam that follows `line`. Where the sides touch for an
-// unbroken stretch, each is one tree already, so it's enough to try one link there.
-fn stitch(edit forest: Forest, axis: Axis, line: Int, seam: Span) {
+// Joins the trees on the two sides of the seam that follows `line`, in an area of this length.
+fn stitch(edit forest: Forest, axis: Axis, line: Int, seam: Span, length: Int) {
   var crossings = List<Int>(), rest = seam
-  while rest.first_stretch(at => forest.has_pair(axis.block(line, at), axis)) is some(stretch) {
-    crossings.push(best_crossing(forest, axis, line, stretch))
+  while next_stretch(edit forest, axis, line, rest) is some(stretch) {
     rest.start = stretch.end
+    if is_sliver(forest, axis, line, seam, stretch, length) { continue }
+    crossings.push(best_crossing(forest, axis, line, stretch))
   }
 
   crossings.sort_by(at => offset_from_middle(seam, at))
   for at in crossings { forest.join(axis.block(line, at), axis) }
+}
+
+// The first unbroken stretch of a seam where the same two trees touch. One link there is enough.
+fn next_stretch(edit forest: Forest, axis: Axis, line: Int, seam: Span) -> Span? {
+  var start = seam.start
+  while start < seam.end and not forest.has_pair(axis.block(line, start), axis) { start += 1 }
+  if start >= seam.end { return none }
+
+  var end = start + 1
+  while end < seam.end and forest.has_pair(axis.block(line, end), axis) {
+    last = axis.block(line, end - 1)
+    if not forest.are_joined(last, axis.other()) { break }
+    if not forest.are_joined(last.next(axis), axis.other()) { break }
+    end += 1
+  }
+
+  Span { start, end }
+}
+
+// Whether a stretch crosses a thin strip between an edge of the mask and an earlier cut, with more
+// of the mask on the far side of that cut.
+fn is_sliver(
+  forest: Forest,
+  axis: Axis,
+  line: Int,
+  seam: Span,
+  stretch: Span,
+  length: Int,
+) -> Bool {
+  if 4 * stretch.size() > length { return false }
+
+  before = Span { start: stretch.start - stretch.size() - 1, end: stretch.start }
+  after = Span { start: stretch.end, end: stretch.end + stretch.size() + 1 }
+  if not forest.has_pair(axis.block(line, stretch.end), axis) {
+    stretch.start == seam.start and is_solid(forest, axis, line, before)
+  } else if not forest.has_pair(axis.block(line, stretch.start - 1), axis) {
+    stretch.end == seam.end and is_solid(forest, axis, line, after)
+  } else {
+    false
+  }
+}
+
+// Whether the two sides of a line touch all the way along a span.
+fn is_solid(forest: Forest, axis: Axis, line: Int, span: Span) -> Bool {
+  for at in span.start..span.end {
+    if not forest.has_pair(axis.block(line, at), axis) { return false }
+  }
+
+  true
 }
 
 // Of the few places in the middle of a stretch, the one where a link makes the most turns.

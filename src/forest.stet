@@ -17,6 +17,11 @@ fn Links.count(self, axis: Axis) -> Int {
   }
 }
 
+// Whether there's a link to the right, or below.
+fn Links.leads_on(self, axis: Axis) -> Bool {
+  if axis is :horizontal { @right } else { @down }
+}
+
 fn Links.elbows(self) -> Int { @count(:horizontal) * @count(:vertical) }
 
 // Links between a mask's neighboring blocks, which never close a cycle.
@@ -66,7 +71,17 @@ pub fn Forest.has_pair(self, block: Block, axis: Axis) -> Bool {
   @has(block) and @has(block.next(axis))
 }
 
-// How many elbows a link between such a pair would add, from 0 to 4.
+// Whether such a pair is in one tree. Finding that out shortens the paths in `trees`.
+pub fn Forest.are_joined(edit self, block: Block, axis: Axis) -> Bool {
+  claim @mask == old @mask
+
+  @links_of(block).leads_on(axis)
+    or @trees.find(@index(block)) == @trees.find(@index(block.next(axis)))
+}
+
+pub const most_new_elbows = 4
+
+// How many elbows a link between such a pair would add.
 pub fn Forest.new_elbows(self, block: Block, axis: Axis) -> Int {
   @links_of(block).count(axis.other()) + @links_of(block.next(axis)).count(axis.other())
 }
@@ -86,6 +101,21 @@ pub fn Forest.join(edit self, block: Block, axis: Axis) {
     :vertical => {
       @links[first].down = true
       @links[second].up = true
+    }
+  }
+}
+
+// Joins each pair whose link would add no more than so many elbows, in reading order.
+pub fn Forest.join_pairs(edit self, allowed_elbows: Int) {
+  claim @mask == old @mask
+
+  for row in 0..@mask.rows {
+    for column in 0..@mask.columns {
+      block = Block { column, row }
+      for axis in Axis.all {
+        if not @has_pair(block, axis) or @links_of(block).leads_on(axis) { continue }
+        if @new_elbows(block, axis) <= allowed_elbows { @join(block, axis) }
+      }
     }
   }
 }

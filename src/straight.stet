@@ -3,9 +3,9 @@
 // It covers the mask with straight strips of blocks, the longest first, and then links the strips
 // where that makes the fewest elbows. That's a good answer, but not always the best there is.
 
-import ./block { Axis, Block, Span }
+import ./block { Axis, Span }
 import ./compact
-import ./forest { Forest }
+import ./forest { Forest, most_new_elbows }
 import ./mask { Mask }
 
 // Grows one tree for each connected part of the mask.
@@ -50,16 +50,5 @@ fn lay_strips_along(edit forest: Forest, axis: Axis, shortest: Int) {
 
 // The last round allows any link, so it leaves each part as one tree.
 fn join_strips(edit forest: Forest) {
-  for allowed_elbows in 0..=4 {
-    for row in 0..forest.mask.rows {
-      for column in 0..forest.mask.columns {
-        block = Block { column, row }
-        for axis in Axis.all {
-          if forest.has_pair(block, axis) and forest.new_elbows(block, axis) <= allowed_elbows {
-            forest.join(block, axis)
-          }
-        }
-      }
-    }
-  }
+  for allowed_elbows in 0..=most_new_elbows { forest.join_pairs(allowed_elbows) }
 }
