@@ -6,6 +6,8 @@
   even sides, use a full mask.
 - **Should straight runs be compact as well?** They can't be, because a long run leads away from where
   it began. Asking for straight runs gives up compactness, so turns are the default.
+- **How close is "close"?** The spec gives no measure, so rule 6 has ours. It allows for a shape's
+  width, since any route has to go straight along a corridor. Its factors were found by measuring.
 - **What are "equal-length sections" when the cells don't divide evenly?** The caller says how many
   sections there are, and their lengths differ by at most one cell.
 - **May a rectangle's route move diagonally?** The spec only rules that out for masks. We rule it out
@@ -17,7 +19,10 @@
 3. The pen never jumps: every move is to a cell that shares a side with the last one.
 4. Each connected part of a mask gets one route of its own.
 5. Sections cover the whole route, in order, and none is more than a cell longer than another.
-6. A route stays close to where it just was, unless I asked for straight runs.
+6. A route stays close to where it just was, unless I asked for straight runs. In n steps it gets at
+   most 3√n cells away in a rectangle, and 6√n in a mask, as the crow flies. That's for every n up to
+   w², where w is the shape's narrowest width in cells: a rectangle's shorter side, or the widest
+   round or square brush that could paint the mask.
 7. Asking for straight runs never gives me more turns than asking for turns.
 
 ## Other rules that a user would notice

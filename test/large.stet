@@ -29,6 +29,28 @@ fn check_steps(route: Route) {
   if step != route.size() { panic("the walk ended after {step} steps") }
 }
 
+// From every step, 2, 4, 8 and so on up to `most` steps lead no further than `factor` times their
+// square root.
+fn check_closeness(name: Str, route: Route, factor: Int, most: Int) {
+  cells = route.cells().list()
+  var steps = 2
+  while steps <= most {
+    for from in 0..cells.size - steps {
+      (a, b) = (cells[from], cells[from + steps])
+      if (a.x - b.x).pow(2) + (a.y - b.y).pow(2) > factor * factor * steps {
+        panic("in the {name}, the route strays in the {steps} steps from ({a.x}, {a.y})")
+      }
+    }
+
+    steps *= 2
+  }
+}
+
+// No place in the mask is less than `narrowest` blocks wide.
+fn try_closeness(name: Str, mask: Mask, narrowest: Int) {
+  for route in meander.plan(mask).routes { check_closeness(name, route, 6, (2 * narrowest).pow(2)) }
+}
+
 fn try_rectangle(width: Int, height: Int) {
   route = meander.rectangle(width, height)
   name = "{width} by {height} rectangle"
@@ -40,6 +62,7 @@ fn try_rectangle(width: Int, height: Int) {
 
   if total != route.size() * (route.size() - 1) / 2 { panic("the {name} isn't filled") }
   timed("{name}, both lookups", route.size(), () => check_steps(route))
+  check_closeness(name, route, 3, min(width, height).pow(2))
 }
 
 fn try_mask(name: Str, mask: Mask, parts: Int?) {
@@ -81,4 +104,14 @@ fn main() {
 
   nested = Mask.new(blocks, blocks, (column, row) => max(column, row) % 2 == 0)
   try_mask("nested corners", nested, blocks.ceil_div(2))
+
+  split = Mask.new(blocks, blocks, (column, _) => column != blocks / 2 + 1)
+  try_closeness("split square", split, blocks / 2 - 2)
+
+  ring = Mask.new(blocks, blocks, (column, row) => {
+    distance_squared = (2 * column + 1 - blocks).pow(2) + (2 * row + 1 - blocks).pow(2)
+    (blocks / 2 - 4).pow(2) <= distance_squared <= blocks * blocks
+  })
+
+  try_closeness("ring", ring, blocks / 4)
 }

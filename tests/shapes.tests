@@ -29,3 +29,15 @@ pub fn outlined(outline: Outline, side: Int) -> Mask {
     }
   })
 }
+
+// Scatters dabs of a brush that's `width` blocks wide, so that no place is narrower than that. They
+// make several parts, with overlaps, slits and edges at all offsets.
+pub fn dabbed(width: Int, is_round: Bool, seed: u64) -> Mask {
+  var rng = random.new(seed)
+  corners =
+    List.filled_by(2 + rng.below(16), _ => (Int(rng.below(4 * width)), Int(rng.below(4 * width))))
+  Mask.new(5 * width, 5 * width, (column, row) => corners.any(((left, top)) => {
+    (x, y) = (2 * (column - left) + 1 - width, 2 * (row - top) + 1 - width)
+    if is_round { x * x + y * y <= width * width } else { max(x.abs(), y.abs()) < width }
+  }))
+}

@@ -1,0 +1,76 @@
+// Routes stay as close to where they just were as NOTES.md says, from every step and over every
+// number of steps.
+import meander { Mask, Route }
+import ./checks { turns }
+import ./shapes { Outline, dabbed, outlined }
+
+// Finds a step, and a number of steps n up to `most`, in which the route gets further away than the
+// square root of `limit * n`.
+fn first_stray(route: Route, limit: Int, most: Int) -> (Int, Int)? {
+  cells = route.cells().list()
+  for from, start in cells {
+    var steps = 1
+    while steps <= most and cells.get(from + steps) is some(end) {
+      distance_squared = (end.x - start.x).pow(2) + (end.y - start.y).pow(2)
+      if distance_squared > limit * steps { return (from, steps) }
+
+      // A step moves by one cell, so the route can't stray until it has used up what it has to
+      // spare.
+      steps += max((limit * steps).isqrt() - distance_squared.isqrt(), 1)
+    }
+  }
+
+  none
+}
+
+test "a straight run is found to stray, just as soon as it does" {
+  line = meander.rectangle(100, 1)
+  expect first_stray(line, 36, 36) is none
+  expect first_stray(line, 36, 100) == (0, 37)
+}
+
+test "n steps in a rectangle lead at most 3 √n cells away" {
+  set_time_limit(120s)
+  for short in 1..=20 {
+    for long in short..=2 * short + 4 {
+      expect first_stray(meander.rectangle(long, short), 9, short * short) is none
+    }
+  }
+}
+
+type Side = Int where 1 <= it <= 90
+
+test "that holds in larger rectangles too" (width: Side, height: Side) {
+  set_time_limit(120s)
+  expect first_stray(meander.rectangle(width, height), 9, min(width, height).pow(2)) is none
+}
+
+type Brush = Int where 4 <= it <= 14
+
+test "n steps in a mask lead at most 6 √n cells away" (brush: Brush, is_round: Bool, seed: u64) {
+  set_time_limit(120s)
+  for route in meander.plan(dabbed(brush, is_round, seed)).routes {
+    expect first_stray(route, 36, (2 * brush).pow(2)) is none
+    expect turns(route) * 100 >= route.size() * 40
+  }
+}
+
+// These are held to a tighter limit, so that a change which makes routes a little worse shows too.
+test "every route of the plain outlines stays closer than that, at each size" {
+  set_time_limit(120s)
+  outline = each(Outline.all)
+  for side in 1..=32 {
+    for route in meander.plan(outlined(outline, side)).routes {
+      expect first_stray(route, 20, route.size()) is none
+    }
+  }
+}
+
+test "a solid part stays as close wherever its neighbor begins" {
+  set_time_limit(120s)
+  for gap in 8..22 {
+    for route in meander.plan(Mask.new(30, 30, (column, _) => column != gap)).routes {
+      expect first_stray(route, 20, 16 * 16) is none
+    }
+  }
+}
