@@ -48,3 +48,19 @@ pub proof fn visited_cell_is_located(planned: Plan, route: Int, step: Int) {
     planned.locate(cell) == Place { route, step }
   }
 }
+
+// `Mask.new` is only proved for the functions that the package gives it. This one stands for all
+// those whose answer depends on nothing but the block.
+pub proof fn mask_has_the_chosen_cells(
+  columns: Int,
+  rows: Int,
+  chosen: Set<(Int, Int)>,
+  cell: Cell,
+) {
+  claim if Mask.new(columns, rows, (column, row) => chosen.has((column, row))) returns mask {
+    mask.has_cell(cell)
+      == (0 <= cell.x < 2 * columns
+        and 0 <= cell.y < 2 * rows
+        and chosen.has((cell.x / 2, cell.y / 2)))
+  }
+}

@@ -33,6 +33,18 @@ test "a mask has the blocks that its function chose, and none beyond its edges" 
   expect mask.has_block(x, y) == (0 <= y < 3 and y < x < 5)
 }
 
+// No claim covers a function that changes something, such as one that reads the next pixel.
+test "the function is asked about each block once, in reading order" {
+  var asked = List<(Int, Int)>()
+  mask = Mask.new(3, 2, (column, row) => {
+    asked.push((column, row))
+    asked.size == 2 or asked.size == 4
+  })
+
+  expect asked == [(0, 0), (1, 0), (2, 0), (0, 1), (1, 1), (2, 1)]
+  expect asked.filter(((column, row)) => mask.has_block(column, row)) == [(1, 0), (0, 1)]
+}
+
 data Unreadable {}
 
 test "a failure of that function reaches the caller" {
