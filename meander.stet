@@ -59,7 +59,8 @@ pub fn Route.size(self) -> Int {
 
 // Where the route is at a step, or none if it has no such step.
 pub fn Route.cell_at(self, step: Int) -> Cell? {
-  claim never panics except ["deep recursion"]
+  claim never panics
+  claim terminates
 
   match @shape {
     :rectangle(area) => area.cell_at(step)
@@ -73,7 +74,8 @@ pub fn Route.cell_at(self, step: Int) -> Cell? {
 
 // When the route visits a cell, or none if it never does.
 pub fn Route.step_at(self, cell: Cell) -> Int? {
-  claim never panics except ["deep recursion"]
+  claim never panics
+  claim terminates
 
   match @shape {
     :rectangle(area) => area.step_at(cell)

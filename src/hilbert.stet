@@ -8,7 +8,7 @@
 // and the breadth is even. The cuts never make such a piece from another kind. If the whole
 // rectangle is one, its last piece is crossed sideways, so that no diagonal move is needed.
 
-part hilbert_walk, hilbert_proofs
+part hilbert_piece, hilbert_walk, hilbert_model, hilbert_proofs
 
 import ./cell { Cell, share_a_side }
 import ./problem { Problem }
@@ -31,16 +31,25 @@ pub fn Rectangle.size(self) -> Int { @width * @height }
 // The route runs along the longer side.
 fn Rectangle.is_tall(self) -> Bool { @height > @width }
 
+// The whole rectangle, as one piece.
+fn Rectangle.piece(self) -> Piece {
+  whole = Piece {
+    entry: Cell { x: 0, y: 0 },
+    along: Direction { x: 1, y: 0 },
+    across: Direction { x: 0, y: 1 },
+    length: @width,
+    breadth: @height,
+  }
+
+  if @is_tall() { whole.transposed() } else { whole }
+}
+
 pub fn Rectangle.cell_at(self, step: Int) -> Cell? {
   claim (result is not none) == (0 <= step < @width * @height)
   claim if result is some(cell) { @step_at(cell) == step }
 
   if not (0 <= step < @size()) { return none }
-  if @is_tall() {
-    cell_in_piece(@height, @width, step).transposed()
-  } else {
-    cell_in_piece(@width, @height, step)
-  }
+  @piece().cell_at(step)
 }
 
 pub fn Rectangle.step_at(self, cell: Cell) -> Int? {
@@ -48,9 +57,9 @@ pub fn Rectangle.step_at(self, cell: Cell) -> Int? {
 
   if not (0 <= cell.x < @width and 0 <= cell.y < @height) { return none }
   if @is_tall() {
-    step_in_piece(@height, @width, cell.transposed())
+    find_step(@height, @width, cell.transposed())
   } else {
-    step_in_piece(@width, @height, cell)
+    find_step(@width, @height, cell)
   }
 }
 
@@ -76,66 +85,84 @@ fn cut(length: Int, breadth: Int) -> Cut {
 // An even number that's as near as can be to half of n.
 fn even_half(n: Int) -> Int { n / 2 + n / 2 % 2 }
 
-// allow(deep-input): a cut about halves a piece, so even the largest needs fewer than 100.
-fn cell_in_piece(length: Int, breadth: Int, step: Int) -> Cell {
-  proved require is_piece(length, breadth) and 0 <= step < length * breadth
-  decreases effort(length, breadth)
+// Follows the cuts down to the line that holds a step. The lookups loop rather than recurse, so
+// that they can't run out of stack.
+fn Piece.cell_at(self, step: Int) -> Cell {
+  proved require @is_sound() and 0 <= step < @length * @breadth
+  claim never panics
   claim terminates
-  claim is_inside(length, breadth, result)
-  claim step_in_piece(length, breadth, result) == step
+  claim result == @modeled_cell(step)
 
-  match cut(length, breadth) {
-    :line => Cell { x: step, y: 0 }
-    :sideways => cell_in_piece(breadth, length, step).transposed()
-    :halves(first) => {
-      second_start = first * breadth
-      if step < second_start { return cell_in_piece(first, breadth, step) }
-      cell = cell_in_piece(length - first, breadth, step - second_start)
-      Cell { x: first + cell.x, y: cell.y }
-    }
-    :arch(reach, thickness) => {
-      span_start = reach * thickness
-      if step < span_start { return cell_in_piece(reach, thickness, step).transposed() }
+  var piece = self, rest = step
+  loop {
+    invariant piece.is_sound() and 0 <= rest < piece.length * piece.breadth
+    invariant piece.modeled_cell(rest) == @modeled_cell(step)
+    decreases effort(piece.length, piece.breadth)
 
-      span_end = span_start + length * (breadth - reach)
-      if step < span_end {
-        cell = cell_in_piece(length, breadth - reach, step - span_start)
-        return Cell { x: cell.x, y: reach + cell.y }
+    proof parts_are_sound(piece)
+    proof parts_follow_the_model(piece, rest)
+    match cut(piece.length, piece.breadth) {
+      :line => return piece.at(rest, 0)
+      :sideways => piece = piece.transposed()
+      :halves(first) => {
+        second_start = first * piece.breadth
+        if rest < second_start {
+          piece = piece.first_half(first)
+        } else {
+          (piece, rest) = (piece.second_half(first), rest - second_start)
+        }
       }
-
-      cell = cell_in_piece(reach, length - thickness, step - span_end)
-      Cell { x: length - 1 - cell.y, y: reach - 1 - cell.x }
+      :arch(reach, thickness) => {
+        span_start = reach * thickness
+        span_end = span_start + piece.length * (piece.breadth - reach)
+        if rest < span_start {
+          piece = piece.first_leg(reach, thickness)
+        } else if rest < span_end {
+          (piece, rest) = (piece.span(reach), rest - span_start)
+        } else {
+          (piece, rest) = (piece.last_leg(reach, thickness), rest - span_end)
+        }
+      }
     }
   }
 }
 
-// allow(deep-input): a cut about halves a piece, so even the largest needs fewer than 100.
-fn step_in_piece(length: Int, breadth: Int, cell: Cell) -> Int {
-  proved require is_piece(length, breadth) and is_inside(length, breadth, cell)
-  decreases effort(length, breadth)
+// Follows the cuts down to the line that holds a cell, and counts the cells of the parts that come
+// before it.
+fn find_step(whole_length: Int, whole_breadth: Int, wanted: Cell) -> Int {
+  proved require is_piece(whole_length, whole_breadth)
+    and is_inside(whole_length, whole_breadth, wanted)
+  claim never panics
   claim terminates
-  claim 0 <= result < length * breadth
+  claim result == step_in_piece(whole_length, whole_breadth, wanted)
 
-  match cut(length, breadth) {
-    :line => cell.x
-    :sideways => step_in_piece(breadth, length, cell.transposed())
-    :halves(first) => {
-      if cell.x < first { return step_in_piece(first, breadth, cell) }
-      in_second = Cell { x: cell.x - first, y: cell.y }
-      first * breadth + step_in_piece(length - first, breadth, in_second)
-    }
-    :arch(reach, thickness) => {
-      span_start = reach * thickness
-      if cell.y >= reach {
-        in_span = Cell { x: cell.x, y: cell.y - reach }
-        return span_start + step_in_piece(length, breadth - reach, in_span)
+  var length = whole_length, breadth = whole_breadth, cell = wanted, passed = 0
+  loop {
+    invariant is_piece(length, breadth) and is_inside(length, breadth, cell)
+    invariant passed >= 0 and passed + length * breadth <= Int.max_value()
+    invariant passed + step_in_piece(length, breadth, cell)
+      == step_in_piece(whole_length, whole_breadth, wanted)
+    decreases effort(length, breadth)
+
+    match cut(length, breadth) {
+      :line => return passed + cell.x
+      :sideways => (length, breadth, cell) = (breadth, length, cell.transposed())
+      :halves(first) => if cell.x < first {
+        length = first
+      } else {
+        passed += first * breadth
+        (length, cell) = (length - first, Cell { x: cell.x - first, y: cell.y })
       }
-
-      if cell.x < thickness { return step_in_piece(reach, thickness, cell.transposed()) }
-
-      span_end = span_start + length * (breadth - reach)
-      in_last_leg = Cell { x: reach - 1 - cell.y, y: length - 1 - cell.x }
-      span_end + step_in_piece(reach, length - thickness, in_last_leg)
+      :arch(reach, thickness) => if cell.y >= reach {
+        passed += reach * thickness
+        (breadth, cell) = (breadth - reach, Cell { x: cell.x, y: cell.y - reach })
+      } else if cell.x < thickness {
+        (length, breadth, cell) = (reach, thickness, cell.transposed())
+      } else {
+        passed += reach * thickness + length * (breadth - reach)
+        cell = Cell { x: reach - 1 - cell.y, y: length - 1 - cell.x }
+        (length, breadth) = (reach, length - thickness)
+      }
     }
   }
 }

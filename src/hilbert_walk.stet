@@ -3,23 +3,6 @@
 
 part of hilbert
 
-// A move of one cell.
-type Direction { x: Int, y: Int }
-
-fn Direction.reversed(self) -> Direction { Direction { x: -@x, y: -@y } }
-
-// A piece, placed in the rectangle. `along` and `across` are the directions of its own x and y.
-type Piece { entry: Cell, along: Direction, across: Direction, length: Int, breadth: Int }
-
-// Where a point of the piece's own coordinates lies in the rectangle.
-fn Piece.at(self, x: Int, y: Int) -> Cell {
-  Cell { x: @entry.x + x * @along.x + y * @across.x, y: @entry.y + x * @along.y + y * @across.y }
-}
-
-fn Piece.transposed(self) -> Piece {
-  Piece { entry: @entry, along: @across, across: @along, length: @breadth, breadth: @length }
-}
-
 // The walk is `done` cells along `line`. The last of the `pending` pieces comes after that.
 pub type Walk { line: Piece, done: Int, pending: List<Piece> }
 
@@ -27,19 +10,12 @@ pub type Walk { line: Piece, done: Int, pending: List<Piece> }
 pub fn Rectangle.walk_from(self, step: Int) -> Walk {
   require 0 <= step <= @size()
 
-  whole = Piece {
-    entry: Cell { x: 0, y: 0 },
-    along: Direction { x: 1, y: 0 },
-    across: Direction { x: 0, y: 1 },
-    length: @width,
-    breadth: @height,
-  }
-
+  whole = @piece()
   var walk = Walk { line: Piece { ..whole, length: 0 }, done: 0, pending: [] }
   if step == @size() { return walk }
 
   // Pass over each piece that ends before the step, and cut up the one that holds it.
-  var piece = if @is_tall() { whole.transposed() } else { whole }, skip = step
+  var piece = whole, skip = step
   while skip >= piece.length or piece.breadth > 1 {
     if skip >= piece.length * piece.breadth {
       skip -= piece.length * piece.breadth
@@ -72,20 +48,13 @@ inline fn first_part(piece: Piece, edit pending: List<Piece>) -> Piece {
     :line => piece
     :sideways => piece.transposed()
     :halves(first) => {
-      pending.push(Piece { ..piece, entry: piece.at(first, 0), length: piece.length - first })
-      Piece { ..piece, length: first }
+      pending.push(piece.second_half(first))
+      piece.first_half(first)
     }
     :arch(reach, thickness) => {
-      pending.push(Piece {
-        entry: piece.at(piece.length - 1, reach - 1),
-        along: piece.across.reversed(),
-        across: piece.along.reversed(),
-        length: reach,
-        breadth: piece.length - thickness,
-      })
-
-      pending.push(Piece { ..piece, entry: piece.at(0, reach), breadth: piece.breadth - reach })
-      Piece { ..piece.transposed(), length: reach, breadth: thickness }
+      pending.push(piece.last_leg(reach, thickness))
+      pending.push(piece.span(reach))
+      piece.first_leg(reach, thickness)
     }
   }
 }
