@@ -74,6 +74,9 @@ type Cut =
   | sideways
 
 fn cut(length: Int, breadth: Int) -> Cut {
+  require length >= 1 and breadth >= 1
+  claim never panics
+
   if breadth == 1 { return :line }
   if length - breadth > breadth / 2 { return :halves(even_half(length)) }
   if length % 2 == 1 and breadth % 2 == 0 { return :sideways }
