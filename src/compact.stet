@@ -13,7 +13,7 @@ import ./mask { Mask }
 
 // Grows one tree for each connected part of the mask.
 pub fn grow(mask: Mask) -> Forest {
-  claim result.mask == mask
+  claim result.mask == mask and result.is_grown()
 
   var forest = Forest.new(mask)
   (columns, rows) = (Span { start: 0, end: mask.columns }, Span { start: 0, end: mask.rows })

@@ -3,8 +3,11 @@
 // The trees decide how often a route turns. Where a block has one horizontal and one vertical link,
 // the two make an elbow. A loop around a tree has four turns, and two more for each elbow.
 
+part forest_proofs
+
 import graph { UnionFind }
 import ./block { Axis, Block }
+import ./cell { Cell, share_a_side }
 import ./mask { Mask }
 
 // The neighbors that a block is linked to.
@@ -33,6 +36,8 @@ pub type Forest { pub readonly mask: read Mask, links: List<Links>, trees: Union
     stay_in(@mask, links, Block { column: index % @mask.columns, row: index / @mask.columns })
   }
 
+  claim Layout { mask: @mask, links: @links, trees: @trees }.has_one_loop_per_tree()
+
 pub spec fn stay_in(mask: Mask, links: Links, block: Block) -> Bool {
   (if links.left { mask.has_block(block.column - 1, block.row) })
     and (if links.right { mask.has_block(block.column + 1, block.row) })
@@ -40,11 +45,16 @@ pub spec fn stay_in(mask: Mask, links: Links, block: Block) -> Bool {
     and (if links.down { mask.has_block(block.column, block.row + 1) })
 }
 
+// Whether each connected part of the mask is one tree.
+pub spec fn Forest.is_grown(self) -> Bool { @layout().is_grown() }
+
 // Each block starts as a tree by itself.
 pub fn Forest.new(mask: Mask) -> Forest {
   claim result.mask == mask
 
-  Forest { mask, links: List.filled(mask.columns * mask.rows, Links {}), trees: UnionFind.new() }
+  (links, trees) = (List.filled(mask.columns * mask.rows, Links {}), UnionFind.new())
+  proof lone_blocks_are_loops(Layout { mask, links, trees })
+  Forest { mask, links, trees }
 }
 
 fn Forest.index(self, block: Block) -> Int { block.row * @mask.columns + block.column }
@@ -75,8 +85,16 @@ pub fn Forest.has_pair(self, block: Block, axis: Axis) -> Bool {
 pub fn Forest.are_joined(edit self, block: Block, axis: Axis) -> Bool {
   claim @mask == old @mask
 
-  @links_of(block).leads_on(axis)
-    or @trees.find(@index(block)) == @trees.find(@index(block.next(axis)))
+  if @links_of(block).leads_on(axis) { return true }
+  (first, second) = (@index(block), @index(block.next(axis)))
+  is_same = @trees.find(first) == @trees.find(second)
+  proof same_trees_keep_loops((old self).layout(), Layout {
+    mask: @mask,
+    links: @links,
+    trees: @trees,
+  })
+
+  is_same
 }
 
 pub const most_new_elbows = 4
@@ -90,9 +108,24 @@ pub fn Forest.new_elbows(self, block: Block, axis: Axis) -> Int {
 pub fn Forest.join(edit self, block: Block, axis: Axis) {
   require @has_pair(block, axis)
   claim @mask == old @mask
+  claim @layout().has_joined(block, axis)
+  claim every other: Block {
+    every way: Axis {
+      if (old self).layout().has_joined(other, way) { @layout().has_joined(other, way) }
+    }
+  }
 
   (first, second) = (@index(block), @index(block.next(axis)))
-  if not @trees.union(first, second) { return }
+  if not @trees.union(first, second) {
+    proof same_trees_keep_loops((old self).layout(), Layout {
+      mask: @mask,
+      links: @links,
+      trees: @trees,
+    })
+
+    return
+  }
+
   match axis {
     :horizontal => {
       @links[first].right = true
@@ -103,28 +136,52 @@ pub fn Forest.join(edit self, block: Block, axis: Axis) {
       @links[second].up = true
     }
   }
+
+  proof link_merges_loops(
+    (old self).layout(),
+    Layout { mask: @mask, links: @links, trees: @trees },
+    block,
+    axis,
+  )
 }
 
 // Joins each pair whose link would add no more than so many elbows, in reading order.
 pub fn Forest.join_pairs(edit self, allowed_elbows: Int) {
   claim @mask == old @mask
+  claim if allowed_elbows >= most_new_elbows { @is_grown() }
 
   for row in 0..@mask.rows {
+    invariant @mask == old @mask
+    invariant if allowed_elbows >= most_new_elbows { @layout().is_grown_before(0, row) }
+
     for column in 0..@mask.columns {
-      block = Block { column, row }
-      for axis in Axis.all {
-        if not @has_pair(block, axis) or @links_of(block).leads_on(axis) { continue }
-        if @new_elbows(block, axis) <= allowed_elbows { @join(block, axis) }
-      }
+      invariant @mask == old @mask
+      invariant if allowed_elbows >= most_new_elbows { @layout().is_grown_before(column, row) }
+
+      @offer_link(Block { column, row }, :horizontal, allowed_elbows)
+      @offer_link(Block { column, row }, :vertical, allowed_elbows)
     }
   }
 }
 
-// For each part of the mask, takes the other forest's tree if it has fewer elbows. Both forests
-// have to be fully grown, with one tree for each part.
-pub fn Forest.adopt_straighter_trees(edit self, other: Forest) {
-  proved require other.mask == @mask
+inline fn Forest.offer_link(edit self, block: Block, axis: Axis, allowed_elbows: Int) {
   claim @mask == old @mask
+  claim if allowed_elbows >= most_new_elbows { @layout().has_joined(block, axis) }
+  claim every other: Block {
+    every way: Axis {
+      if (old self).layout().has_joined(other, way) { @layout().has_joined(other, way) }
+    }
+  }
+
+  proof link_means_joined(@layout(), block, axis)
+  if not @has_pair(block, axis) or @links_of(block).leads_on(axis) { return }
+  if @new_elbows(block, axis) <= allowed_elbows { @join(block, axis) }
+}
+
+// For each part of the mask, takes the other forest's tree if it has fewer elbows.
+pub fn Forest.adopt_straighter_trees(edit self, other: Forest) {
+  proved require other.mask == @mask and @is_grown() and other.is_grown()
+  claim @mask == old @mask and @is_grown()
 
   parts = @trees.labels(@links.size)
   var elbows_saved = List.filled(parts.size, 0)
@@ -133,6 +190,23 @@ pub fn Forest.adopt_straighter_trees(edit self, other: Forest) {
   }
 
   for index, part in parts {
+    invariant @links.size == parts.size
+    invariant every at in 0..parts.size {
+      @links[at]
+        == if at < index and elbows_saved[parts[at]] > 0 {
+          other.links[at]
+        } else {
+          (old @links)[at]
+        }
+    }
+
     if elbows_saved[part] > 0 { @links[index] = other.links[index] }
   }
+
+  proof whole_trees_can_be_swapped(
+    (old self).layout(),
+    other.layout(),
+    Layout { mask: @mask, links: @links, trees: @trees },
+    elbows_saved,
+  )
 }

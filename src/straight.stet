@@ -10,7 +10,7 @@ import ./mask { Mask }
 
 // Grows one tree for each connected part of the mask.
 pub fn grow(mask: Mask) -> Forest {
-  claim result.mask == mask
+  claim result.mask == mask and result.is_grown()
 
   // Starting from the compact trees means that no part ends up with more turns than they have.
   var best = compact.grow(mask)
@@ -50,5 +50,7 @@ fn lay_strips_along(edit forest: Forest, axis: Axis, shortest: Int) {
 
 // The last round allows any link, so it leaves each part as one tree.
 fn join_strips(edit forest: Forest) {
+  claim forest.mask == old forest.mask and forest.is_grown()
+
   for allowed_elbows in 0..=most_new_elbows { forest.join_pairs(allowed_elbows) }
 }
