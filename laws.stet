@@ -64,3 +64,14 @@ pub proof fn mask_has_the_chosen_cells(
         and chosen.has((cell.x / 2, cell.y / 2)))
   }
 }
+
+// No route is empty, and each ends just below where it began.
+pub proof fn ends_beside_its_start(planned: Plan, index: Int) {
+  require 0 <= index < planned.routes.size
+
+  spec route = planned.routes[index]
+  claim route.cell_at(0) is some(first)
+    and route.cell_at(route.size() - 1) is some(last)
+    and last.x == first.x
+    and last.y == first.y + 1
+}

@@ -203,6 +203,15 @@ pub type Favor =
 pub fn plan(mask: Mask, favor: Favor = :turns) -> Plan {
   claim every cell: Cell { (result.locate(cell) is not none) == mask.has_cell(cell) }
 
+  // Neighbors are on the same route, so no connected part is split among several.
+  claim every a: Cell {
+    every b: Cell {
+      if cells.share_a_side(a, b) and mask.has_cell(a) and mask.has_cell(b) {
+        result.locate(a)?.route == result.locate(b)?.route
+      }
+    }
+  }
+
   forest = match favor {
     :turns => compact.grow(mask)
     :straight_runs => straight.grow(mask)

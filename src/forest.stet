@@ -48,6 +48,29 @@ pub spec fn stay_in(mask: Mask, links: Links, block: Block) -> Bool {
 // Whether each connected part of the mask is one tree.
 pub spec fn Forest.is_grown(self) -> Bool { @layout().is_grown() }
 
+// Where a route that follows the links goes from a cell.
+pub spec fn Forest.next(self, cell: Cell) -> Cell { @layout().next(cell) }
+
+pub proof fn Forest.moves_by_a_side(self, cell: Cell) {
+  require @mask.has_cell(cell)
+  claim share_a_side(cell, @next(cell))
+  claim if @next(cell).x < cell.x { cell.y % 2 == 1 }
+
+  unfold @layout().next(cell)
+}
+
+// Cells that the route never leaves have all of their neighbors among them.
+pub proof fn Forest.loop_has_its_neighbors(self, cells: [Cell]) {
+  require @is_grown(), every cell in cells { @mask.has_cell(cell) and cells.has(@next(cell)) }
+  claim every cell in cells {
+    every neighbor: Cell {
+      if share_a_side(cell, neighbor) and @mask.has_cell(neighbor) { cells.has(neighbor) }
+    }
+  } by {
+    closed_region_has_neighbors(@layout(), cells, cell, neighbor)
+  }
+}
+
 // Each block starts as a tree by itself.
 pub fn Forest.new(mask: Mask) -> Forest {
   claim result.mask == mask

@@ -406,6 +406,22 @@ proof fn neighbors_share_a_tree(layout: Layout, a: Cell, b: Cell) {
   unfold layout.tree(b)
 }
 
+proof fn closed_region_has_neighbors(layout: Layout, cells: [Cell], a: Cell, b: Cell) {
+  require layout.has_one_loop_per_tree(), layout.is_grown()
+  require every cell in cells { layout.has(cell) and cells.has(layout.next(cell)) }
+  claim if cells.has(a) and share_a_side(a, b) and layout.has(b) { cells.has(b) }
+
+  region = Region { cells }
+  prove every cell: Cell { region.has(cell) == cells.has(cell) } by { unfold region.has(cell) }
+  prove layout.is_closed(region)
+  closed_region_has_whole_trees(layout, region)
+  if cells.has(a) and share_a_side(a, b) and layout.has(b) {
+    neighbors_share_a_tree(layout, a, b)
+    prove region.has(a)
+    prove region.has(b)
+  }
+}
+
 proof fn moves_to_a_neighbor(layout: Layout, cell: Cell) {
   require layout.has_one_loop_per_tree(), layout.has(cell)
   claim layout.has(layout.next(cell)) and share_a_side(cell, layout.next(cell))

@@ -5,6 +5,7 @@ part tour_proofs
 import ./block { Block }
 import ./cell { Cell, share_a_side }
 import ./forest { Forest }
+import ./mask { Mask }
 import ./section { Section, covers }
 
 const unvisited = -1
@@ -27,12 +28,16 @@ pub type Tour {
     every earlier in 0..later { @loops[earlier].end <= @loops[later].start }
   }
   claim every steps in @loops { is_unbroken(@order, @width, steps.start, steps.end) }
+  claim every steps in @loops { ends_below_its_start(@order, @width, steps.start, steps.end) }
 
 // Goes clockwise around each tree, from the leftmost cell of its top row.
 pub fn wind(forest: Forest) -> Tour {
+  proved require forest.is_grown()
   claim every cell: Cell {
     (result.step_at(cell) is not none) == forest.mask.has_cell(cell)
   }
+
+  claim result.keeps_parts_whole(forest.mask)
 
   (width, height) = (2 * forest.mask.columns, 2 * forest.mask.rows)
   var tour = Tour {
@@ -44,6 +49,7 @@ pub fn wind(forest: Forest) -> Tour {
   }
 
   for index in 0..width * height {
+    invariant tour.keeps_parts_whole(forest.mask)
     invariant every passed in 0..index {
       if forest.mask.has_cell(cell_of(passed, width)) { tour.steps[passed] != unvisited }
     }
@@ -64,19 +70,32 @@ pub fn wind(forest: Forest) -> Tour {
 
 fn Tour.add_loop(edit self, forest: Forest, first: Cell) {
   proved require @width == 2 * forest.mask.columns and @height == 2 * forest.mask.rows
-  proved require forest.mask.has_cell(first)
+  proved require forest.is_grown() and @keeps_parts_whole(forest.mask)
+  proved require forest.mask.has_cell(first) and @steps[index_of(first, @width)] == unvisited
+  proved require every passed in 0..index_of(first, @width) {
+    if forest.mask.has_cell(cell_of(passed, @width)) { @steps[passed] != unvisited }
+  }
+
   proved require every visited in @order { forest.mask.has_cell(cell_of(visited, @width)) }
   claim @width == old @width and @height == old @height
   claim every visited in @order { forest.mask.has_cell(cell_of(visited, @width)) }
   claim @steps[index_of(first, @width)] != unvisited
   claim every index, step in old @steps { step == unvisited or @steps[index] == step }
+  claim @keeps_parts_whole(forest.mask)
 
   start = @order.size
   var cell = first
+  spec var trail: List<Cell> = []
   while @steps[index_of(cell, @width)] == unvisited {
     // A cell only gets a step while it has none, so the tables stay each other's inverse.
     invariant @steps.size == old @steps.size and are_inverse(@order, @steps)
     invariant forest.mask.has_cell(cell)
+    invariant @order.size == start + trail.size and @order[..start] == old @order
+    invariant every at, passed in trail {
+      forest.mask.has_cell(passed) and @order[start + at] == index_in(passed, @width)
+    }
+
+    invariant follows_links(forest, first, trail, cell)
     invariant if @order.size == start {
       cell == first
     } else {
@@ -88,16 +107,18 @@ fn Tour.add_loop(edit self, forest: Forest, first: Cell) {
     index = index_of(cell, @width)
     @steps[index] = @order.size
     @order.push(index)
+    spec trail = trail + [cell]
     cell = next_cell(forest, cell)
   }
 
+  proof trail_circles_a_part(forest, old self, @order, @steps, trail, cell)
   @loops.push(Section { start, end: @order.size })
 }
 
 // The route circles each block clockwise, but where a link is in its way, it follows that instead.
 fn next_cell(forest: Forest, cell: Cell) -> Cell {
   claim if forest.mask.has_cell(cell) {
-    forest.mask.has_cell(result) and share_a_side(cell, result)
+    forest.mask.has_cell(result) and share_a_side(cell, result) and result == forest.next(cell)
   }
 
   Cell { x, y } = cell
