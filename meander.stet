@@ -201,6 +201,8 @@ pub type Favor =
 
 // Plans the routes through a mask.
 pub fn plan(mask: Mask, favor: Favor = :turns) -> Plan {
+  claim never panics except ["deep recursion"]
+  claim terminates
   claim every cell: Cell { (result.locate(cell) is not none) == mask.has_cell(cell) }
 
   // Neighbors are on the same route, so no connected part is split among several.

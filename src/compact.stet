@@ -27,8 +27,9 @@ pub fn grow(mask: Mask) -> Forest {
 // The area is `along` on the axis, and `across` on the other one.
 // allow(deep-input): each cut halves a side, and a side has at most 2^32 blocks.
 fn grow_within(edit forest: Forest, axis: Axis, along: Span, across: Span) {
-  require along.start <= along.end and across.start <= across.end
-  decreases (along.size() + across.size(), 1)
+  proved require lies_within(forest, axis, along) and lies_within(forest, axis.other(), across)
+  decreases along.size() + across.size()
+  claim never panics except ["deep recursion"]
   claim terminates
   claim forest.mask == old forest.mask
 
@@ -37,28 +38,38 @@ fn grow_within(edit forest: Forest, axis: Axis, along: Span, across: Span) {
   // Without its empty margins, the area is cut through the middle of what's really in it.
   length = trimmed(forest, axis, along, across)
   breadth = trimmed(forest, axis.other(), across, length)
-  if length.size() >= breadth.size() {
-    grow_halves(edit forest, axis, length, breadth)
+  (long_axis, long, short) = if length.size() >= breadth.size() {
+    (axis, length, breadth)
   } else {
-    grow_halves(edit forest, axis.other(), breadth, length)
+    (axis.other(), breadth, length)
   }
+
+  if long.size() < 2 { return }
+
+  middle = long.start + long.size() / 2
+  grow_within(edit forest, long_axis, Span { ..long, end: middle }, short)
+  grow_within(edit forest, long_axis, Span { ..long, start: middle }, short)
+  stitch(edit forest, long_axis, middle - 1, short, long.size())
 }
 
-fn grow_halves(edit forest: Forest, axis: Axis, along: Span, across: Span) {
-  require along.start <= along.end and across.start <= across.end
-  decreases (along.size() + across.size(), 0)
-  claim forest.mask == old forest.mask
+spec fn lies_within(forest: Forest, axis: Axis, span: Span) -> Bool {
+  0 <= span.start <= span.end <= forest.extent(axis)
+}
 
-  if along.size() < 2 { return }
-
-  middle = along.start + along.size() / 2
-  grow_within(edit forest, axis, Span { ..along, end: middle }, across)
-  grow_within(edit forest, axis, Span { ..along, start: middle }, across)
-  stitch(edit forest, axis, middle - 1, across, along.size())
+// Whether the blocks on both sides of a seam are in the mask, at one place along it.
+spec fn is_crossable(mask: Mask, axis: Axis, line: Int, at: Int) -> Bool {
+  opaque
+  0 <= line < 1 << 32 and 0 <= at < 1 << 32 and match axis {
+    :horizontal => mask.has_block(line, at) and mask.has_block(line + 1, at)
+    :vertical => mask.has_block(at, line) and mask.has_block(at, line + 1)
+  }
 }
 
 // What's left of `along` without the empty lines at its ends.
 fn trimmed(forest: Forest, axis: Axis, along: Span, across: Span) -> Span {
+  proved require lies_within(forest, axis, along) and lies_within(forest, axis.other(), across)
+  claim never panics
+  claim terminates
   claim if along.start <= along.end { along.start <= result.start <= result.end <= along.end }
 
   var start = along.start, end = along.end
@@ -75,27 +86,59 @@ fn is_empty_line(forest: Forest, axis: Axis, line: Int, across: Span) -> Bool {
   true
 }
 
+// A place for a link, and how far it is from the middle of its seam.
+type Crossing { at: Int, offset: Int }
+
 // Joins the trees on the two sides of the seam that follows `line`, in an area of this length.
 fn stitch(edit forest: Forest, axis: Axis, line: Int, seam: Span, length: Int) {
-  var crossings = List<Int>(), rest = seam
+  proved require 0 <= line < forest.extent(axis) and lies_within(forest, axis.other(), seam)
+  claim never panics
+  claim terminates
+  claim forest.mask == old forest.mask
+
+  var crossings = List<Crossing>(), rest = seam
   while next_stretch(edit forest, axis, line, rest) is some(stretch) {
+    invariant forest.mask == old forest.mask
+      and seam.start <= rest.start <= rest.end
+      and rest.end == seam.end
+    invariant every crossing in crossings { is_crossable(forest.mask, axis, line, crossing.at) }
+    decreases rest.end - rest.start
+
     rest.start = stretch.end
     if is_sliver(forest, axis, line, seam, stretch, length) { continue }
-    crossings.push(best_crossing(forest, axis, line, stretch))
+    at = best_crossing(forest, axis, line, stretch)
+    crossings.push(Crossing { at, offset: offset_from_middle(seam, at) })
   }
 
-  crossings.sort_by(at => offset_from_middle(seam, at))
-  for at in crossings { forest.join(axis.block(line, at), axis) }
+  crossings.sort_by(crossing => crossing.offset)
+  for crossing in crossings {
+    invariant forest.mask == old forest.mask
+
+    prove is_crossable((old forest).mask, axis, line, crossing.at)
+    forest.join(axis.block(line, crossing.at), axis)
+  }
 }
 
 // The first unbroken stretch of a seam where the same two trees touch. One link there is enough.
 fn next_stretch(edit forest: Forest, axis: Axis, line: Int, seam: Span) -> Span? {
+  proved require 0 <= line < forest.extent(axis) and lies_within(forest, axis.other(), seam)
+  claim forest.mask == old forest.mask
+  claim if result is some(stretch) {
+    seam.start <= stretch.start < stretch.end <= seam.end
+      and every at in stretch.start..stretch.end { is_crossable(forest.mask, axis, line, at) }
+  }
+
   var start = seam.start
   while start < seam.end and not forest.has_pair(axis.block(line, start), axis) { start += 1 }
   if start >= seam.end { return none }
 
   var end = start + 1
   while end < seam.end and forest.has_pair(axis.block(line, end), axis) {
+    invariant forest.mask == old forest.mask and start < end <= seam.end
+    invariant every at in start..end { is_crossable(forest.mask, axis, line, at) }
+
+    prove is_crossable(forest.mask, axis, line, end - 1)
+      and is_crossable(forest.mask, axis, line, end)
     last = axis.block(line, end - 1)
     if not forest.are_joined(last, axis.other()) { break }
     if not forest.are_joined(last.next(axis), axis.other()) { break }
@@ -139,9 +182,20 @@ fn is_solid(forest: Forest, axis: Axis, line: Int, span: Span) -> Bool {
 
 // Of the few places in the middle of a stretch, the one where a link makes the most turns.
 fn best_crossing(forest: Forest, axis: Axis, line: Int, stretch: Span) -> Int {
+  proved require lies_within(forest, axis.other(), stretch) and stretch.start < stretch.end
+  proved require every at in stretch.start..stretch.end {
+    is_crossable(forest.mask, axis, line, at)
+  }
+
+  claim never panics
+  claim stretch.start <= result < stretch.end
+
   margin = max(stretch.size() - 3, 0) / 2
   var best = stretch.start + margin
   for at in best + 1..stretch.end - margin {
+    invariant stretch.start <= best < at
+
+    prove is_crossable(forest.mask, axis, line, at) and is_crossable(forest.mask, axis, line, best)
     if merit(forest, axis, line, stretch, at) > merit(forest, axis, line, stretch, best) {
       best = at
     }

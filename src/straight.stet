@@ -37,15 +37,34 @@ fn lay_strips(edit forest: Forest, preferred: Axis) {
 
 // Makes a strip of each stretch of unlinked blocks that's long enough.
 fn lay_strips_along(edit forest: Forest, axis: Axis, shortest: Int) {
+  claim forest.mask == old forest.mask
+
   for line in 0..forest.extent(axis.other()) {
     var rest = Span { start: 0, end: forest.extent(axis) }
     while rest.size() >= shortest {
       strip = rest.first_stretch(at => forest.has_unlinked(axis.block(at, line))) else break
       rest.start = strip.end
       if strip.size() < shortest { continue }
-      for at in strip.start..strip.end - 1 { forest.join(axis.block(at, line), axis) }
+      prove every at in strip.start..strip.end { has_at(forest.mask, axis, at, line) } by {
+        prove forest.has_unlinked(axis.block(at, line))
+        unfold has_at(forest.mask, axis, at, line)
+      }
+
+      for at in strip.start..strip.end - 1 {
+        invariant every later in at..strip.end { has_at(forest.mask, axis, later, line) }
+
+        prove has_at(forest.mask, axis, at, line) and has_at(forest.mask, axis, at + 1, line)
+        proof unfold has_at(forest.mask, axis, at, line)
+        proof unfold has_at(forest.mask, axis, at + 1, line)
+        forest.join(axis.block(at, line), axis)
+      }
     }
   }
+}
+
+spec fn has_at(mask: Mask, axis: Axis, along: Int, across: Int) -> Bool {
+  opaque
+  if axis is :horizontal { mask.has_block(along, across) } else { mask.has_block(across, along) }
 }
 
 // The last round allows any link, so it leaves each part as one tree.

@@ -90,6 +90,7 @@ fn Tour.add_loop(edit self, forest: Forest, first: Cell) {
     // A cell only gets a step while it has none, so the tables stay each other's inverse.
     invariant @steps.size == old @steps.size and are_inverse(@order, @steps)
     invariant forest.mask.has_cell(cell)
+    decreases @steps.count(step => step == unvisited)
     invariant @order.size == start + trail.size and @order[..start] == old @order
     invariant every at, passed in trail {
       forest.mask.has_cell(passed) and @order[start + at] == index_in(passed, @width)
