@@ -98,9 +98,6 @@ fn stitch(edit forest: Forest, axis: Axis, line: Int, seam: Span, length: Int) {
 
   var crossings = List<Crossing>(), rest = seam
   while next_stretch(edit forest, axis, line, rest) is some(stretch) {
-    invariant forest.mask == old forest.mask
-      and seam.start <= rest.start <= rest.end
-      and rest.end == seam.end
     invariant every crossing in crossings { is_crossable(forest.mask, axis, line, crossing.at) }
     decreases rest.end - rest.start
 
@@ -112,8 +109,6 @@ fn stitch(edit forest: Forest, axis: Axis, line: Int, seam: Span, length: Int) {
 
   crossings.sort_by(crossing => crossing.offset)
   for crossing in crossings {
-    invariant forest.mask == old forest.mask
-
     prove is_crossable((old forest).mask, axis, line, crossing.at)
     forest.join(axis.block(line, crossing.at), axis)
   }

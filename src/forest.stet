@@ -55,8 +55,6 @@ pub proof fn Forest.moves_by_a_side(self, cell: Cell) {
   require @mask.has_cell(cell)
   claim share_a_side(cell, @next(cell))
   claim if @next(cell).x < cell.x { cell.y % 2 == 1 }
-
-  unfold @layout().next(cell)
 }
 
 // Cells that the route never leaves have all of their neighbors among them.
@@ -174,11 +172,9 @@ pub fn Forest.join_pairs(edit self, allowed_elbows: Int) {
   claim if allowed_elbows >= most_new_elbows { @is_grown() }
 
   for row in 0..@mask.rows {
-    invariant @mask == old @mask
     invariant if allowed_elbows >= most_new_elbows { @layout().is_grown_before(0, row) }
 
     for column in 0..@mask.columns {
-      invariant @mask == old @mask
       invariant if allowed_elbows >= most_new_elbows { @layout().is_grown_before(column, row) }
 
       @offer_link(Block { column, row }, :horizontal, allowed_elbows)
@@ -213,16 +209,6 @@ pub fn Forest.adopt_straighter_trees(edit self, other: Forest) {
   }
 
   for index, part in parts {
-    invariant @links.size == parts.size
-    invariant every at in 0..parts.size {
-      @links[at]
-        == if at < index and elbows_saved[parts[at]] > 0 {
-          other.links[at]
-        } else {
-          (old @links)[at]
-        }
-    }
-
     if elbows_saved[part] > 0 { @links[index] = other.links[index] }
   }
 

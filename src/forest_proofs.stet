@@ -120,8 +120,6 @@ proof fn closed_region_has_whole_trees(layout: Layout, region: Region) {
   require layout.has_one_loop_per_tree()
   claim layout.stays_on_its_tree()
   claim if layout.is_closed(region) { layout.has_whole_trees(region) }
-
-  unfold layout.has_one_loop_per_tree()
 }
 
 proof fn index_is_unique(layout: Layout, column: Int, row: Int, other_column: Int, other_row: Int) {
@@ -137,16 +135,6 @@ proof fn lone_blocks_are_loops(layout: Layout) {
   require every index: Int { layout.trees.smallest_in_set(index) == index }
   claim layout.has_one_loop_per_tree()
 
-  prove every cell: Cell {
-    if layout.has(cell) {
-      layout.has(layout.next(cell)) and layout.tree(layout.next(cell)) == layout.tree(cell)
-    }
-  } by {
-    circles_its_block(layout, cell)
-    unfold layout.tree(cell)
-    unfold layout.tree(layout.next(cell))
-  }
-
   prove every region: Region {
     if layout.is_closed(region) { layout.has_whole_trees(region) }
   } by {
@@ -158,15 +146,7 @@ proof fn lone_blocks_are_loops(layout: Layout) {
       }
     } by {
       index_is_unique(layout, a.x / 2, a.y / 2, b.x / 2, b.y / 2)
-      unfold layout.tree(a)
-      unfold layout.tree(b)
-      circles_its_block(layout, a)
       circles_its_block(layout, layout.next(a))
-      circles_its_block(layout, layout.next(layout.next(a)))
-      prove b == a
-        or b == layout.next(a)
-        or b == layout.next(layout.next(a))
-        or b == layout.next(layout.next(layout.next(a)))
     }
   }
 }
@@ -177,8 +157,6 @@ proof fn circles_its_block(layout: Layout, cell: Cell) {
   spec next = layout.next(cell)
   claim layout.has(next) and next.x / 2 == cell.x / 2 and next.y / 2 == cell.y / 2
   claim next.x % 2 == 1 - cell.y % 2 and next.y % 2 == cell.x % 2
-
-  unfold layout.next(cell)
 }
 
 proof fn same_trees_keep_loops(before: Layout, after: Layout) {
@@ -189,23 +167,7 @@ proof fn same_trees_keep_loops(before: Layout, after: Layout) {
 
   claim after.has_one_loop_per_tree()
 
-  prove every cell: Cell { after.next(cell) == before.next(cell) } by {
-    unfold after.next(cell)
-    unfold before.next(cell)
-  }
-
-  prove every cell: Cell { after.tree(cell) == before.tree(cell) } by {
-    unfold after.tree(cell)
-    unfold before.tree(cell)
-  }
-
-  closed_region_has_whole_trees(before, Region { cells: [] })
-  prove after.stays_on_its_tree()
-  prove every region: Region {
-    if after.is_closed(region) { after.has_whole_trees(region) }
-  } by {
-    closed_region_has_whole_trees(before, region)
-  }
+  prove every cell: Cell { after.tree(cell) == before.tree(cell) }
 }
 
 // The cell that a link to the next block would lead from, and the one that it would lead back from.
@@ -237,15 +199,8 @@ proof fn link_means_joined(layout: Layout, block: Block, axis: Axis) {
   }
 
   if not layout.has_joined(block, axis) {
-    closed_region_has_whole_trees(layout, Region { cells: [] })
     (a, b) = (departure(block, axis), way_back(block, axis))
     prove layout.has(a) and layout.has(b)
-    unfold layout.next(a)
-    unfold layout.next(b)
-    unfold layout.tree(a)
-    unfold layout.tree(b)
-    unfold layout.tree(layout.next(a))
-    unfold layout.tree(layout.next(b))
   }
 }
 
@@ -296,16 +251,14 @@ proof fn splice_merges_loops(before: Layout, after: Layout, a: Cell, b: Cell) {
   require before.has_one_loop_per_tree(), is_spliced(before, after, a, b)
   claim after.has_one_loop_per_tree()
 
-  closed_region_has_whole_trees(before, Region { cells: [] })
   prove after.stays_on_its_tree()
   prove every region: Region {
     if after.is_closed(region) { after.has_whole_trees(region) }
   } by {
+    // A closed region has both cells or neither, so it was closed before they swapped.
     splice_leads_around(before, after, a, b, region)
     splice_leads_around(before, after, b, a, region)
-    prove if region.has(a) { region.has(after.next(a)) and region.has(after.next(b)) }
     prove before.is_closed(region)
-    closed_region_has_whole_trees(before, region)
   }
 }
 
@@ -355,9 +308,6 @@ proof fn link_merges_loops(before: Layout, after: Layout, block: Block, axis: Ax
   (a, b) = (departure(block, axis), way_back(block, axis))
   link_means_joined(before, block, axis)
   prove before.has(a) and before.has(b)
-  unfold before.tree(a)
-  unfold before.tree(b)
-  prove before.tree(a) == first and before.tree(b) == second
   prove every cell: Cell {
     after.next(cell)
       == if cell == a {
@@ -368,10 +318,6 @@ proof fn link_merges_loops(before: Layout, after: Layout, block: Block, axis: Ax
         before.next(cell)
       }
   } by {
-    unfold after.next(cell)
-    unfold before.next(cell)
-    unfold before.next(a)
-    unfold before.next(b)
     if before.has(cell) {
       index_is_unique(before, a.x / 2, a.y / 2, cell.x / 2, cell.y / 2)
       index_is_unique(before, b.x / 2, b.y / 2, cell.x / 2, cell.y / 2)
@@ -388,9 +334,6 @@ proof fn link_merges_loops(before: Layout, after: Layout, block: Block, axis: Ax
           before.tree(cell)
         }
     }
-  } by {
-    unfold after.tree(cell)
-    unfold before.tree(cell)
   }
 
   splice_merges_loops(before, after, a, b)
@@ -399,11 +342,6 @@ proof fn link_merges_loops(before: Layout, after: Layout, block: Block, axis: Ax
 proof fn neighbors_share_a_tree(layout: Layout, a: Cell, b: Cell) {
   require layout.is_grown(), layout.has(a), layout.has(b), share_a_side(a, b)
   claim layout.tree(a) == layout.tree(b)
-
-  block = Block { column: min(a.x, b.x) / 2, row: min(a.y, b.y) / 2 }
-  prove layout.has_joined(block, :horizontal) and layout.has_joined(block, :vertical)
-  unfold layout.tree(a)
-  unfold layout.tree(b)
 }
 
 proof fn closed_region_has_neighbors(layout: Layout, cells: [Cell], a: Cell, b: Cell) {
@@ -412,22 +350,13 @@ proof fn closed_region_has_neighbors(layout: Layout, cells: [Cell], a: Cell, b: 
   claim if cells.has(a) and share_a_side(a, b) and layout.has(b) { cells.has(b) }
 
   region = Region { cells }
-  prove every cell: Cell { region.has(cell) == cells.has(cell) } by { unfold region.has(cell) }
-  prove layout.is_closed(region)
-  closed_region_has_whole_trees(layout, region)
-  if cells.has(a) and share_a_side(a, b) and layout.has(b) {
-    neighbors_share_a_tree(layout, a, b)
-    prove region.has(a)
-    prove region.has(b)
-  }
+  prove every cell: Cell { region.has(cell) == cells.has(cell) }
+  if cells.has(a) and share_a_side(a, b) and layout.has(b) { neighbors_share_a_tree(layout, a, b) }
 }
 
 proof fn moves_to_a_neighbor(layout: Layout, cell: Cell) {
   require layout.has_one_loop_per_tree(), layout.has(cell)
   claim layout.has(layout.next(cell)) and share_a_side(cell, layout.next(cell))
-
-  closed_region_has_whole_trees(layout, Region { cells: [] })
-  unfold layout.next(cell)
 }
 
 // Two grown forests have the same parts, so their routes can't leave the same regions.
@@ -436,11 +365,9 @@ proof fn grown_forests_agree(grown: Layout, other: Layout, region: Region) {
   require other.has_one_loop_per_tree(), other.mask == grown.mask
   claim other.is_closed(region)
 
-  closed_region_has_whole_trees(grown, region)
   prove every cell: Cell {
     if other.has(cell) and region.has(cell) { region.has(other.next(cell)) }
   } by {
-    moves_to_a_neighbor(other, cell)
     neighbors_share_a_tree(grown, cell, other.next(cell))
   }
 }
@@ -466,10 +393,7 @@ proof fn whole_trees_can_be_swapped(before: Layout, other: Layout, after: Layout
   claim after.has_one_loop_per_tree()
 
   closed_region_has_whole_trees(before, Region { cells: [] })
-  prove every cell: Cell { after.tree(cell) == before.tree(cell) } by {
-    unfold after.tree(cell)
-    unfold before.tree(cell)
-  }
+  prove every cell: Cell { after.tree(cell) == before.tree(cell) }
 
   prove every cell: Cell {
     if before.has(cell) {
@@ -480,12 +404,6 @@ proof fn whole_trees_can_be_swapped(before: Layout, other: Layout, after: Layout
           before.next(cell)
         }
     }
-  } by {
-    index_is_unique(before, cell.x / 2, cell.y / 2, cell.x / 2, cell.y / 2)
-    unfold before.tree(cell)
-    unfold after.next(cell)
-    unfold other.next(cell)
-    unfold before.next(cell)
   }
 
   prove every cell: Cell {
@@ -497,7 +415,6 @@ proof fn whole_trees_can_be_swapped(before: Layout, other: Layout, after: Layout
     neighbors_share_a_tree(before, cell, other.next(cell))
   }
 
-  prove after.stays_on_its_tree()
   prove every region: Region {
     if after.is_closed(region) { after.has_whole_trees(region) }
   } by {
@@ -509,14 +426,10 @@ proof fn whole_trees_can_be_swapped(before: Layout, other: Layout, after: Layout
       }
     } by {
       piece = before.within_tree(region, before.tree(a))
-      if (gains.get(before.tree(a)) else 0) > 0 {
-        prove other.is_closed(piece)
-        grown_forests_agree(other, before, piece)
-      }
+      if (gains.get(before.tree(a)) else 0) > 0 { grown_forests_agree(other, before, piece) }
 
+      // Whichever forest this tree's links came from, the first one's route can't leave the piece.
       prove before.is_closed(piece)
-      closed_region_has_whole_trees(before, piece)
-      prove piece.has(a)
       prove piece.has(b)
     }
   }

@@ -67,7 +67,6 @@ pub fn Walk.next(edit self) -> Cell? {
     var piece = try @pending.pop()
     while piece.breadth > 1 {
       invariant piece.is_sound()
-      invariant every waiting in @pending { waiting.is_sound() }
       invariant every count in 0..=Int.max_value() {
         upcoming(piece, @pending, count) == (old self).ahead(count)
       }

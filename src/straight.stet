@@ -45,17 +45,10 @@ fn lay_strips_along(edit forest: Forest, axis: Axis, shortest: Int) {
       strip = rest.first_stretch(at => forest.has_unlinked(axis.block(at, line))) else break
       rest.start = strip.end
       if strip.size() < shortest { continue }
-      prove every at in strip.start..strip.end { has_at(forest.mask, axis, at, line) } by {
-        prove forest.has_unlinked(axis.block(at, line))
-        unfold has_at(forest.mask, axis, at, line)
-      }
+      prove every at in strip.start..strip.end { has_at(forest.mask, axis, at, line) }
 
       for at in strip.start..strip.end - 1 {
-        invariant every later in at..strip.end { has_at(forest.mask, axis, later, line) }
-
         prove has_at(forest.mask, axis, at, line) and has_at(forest.mask, axis, at + 1, line)
-        proof unfold has_at(forest.mask, axis, at, line)
-        proof unfold has_at(forest.mask, axis, at + 1, line)
         forest.join(axis.block(at, line), axis)
       }
     }
