@@ -2,7 +2,7 @@
 // number of steps.
 import meander { Mask, Route }
 import ./checks { turns }
-import ./shapes { Outline, dabbed, outlined }
+import ./shapes { Outline, dabbed, outlined, painted }
 
 // Finds a step, and a number of steps n up to `most`, in which the route gets further away than the
 // square root of `limit * n`.
@@ -52,6 +52,19 @@ test "n steps in a mask lead at most 6 √n cells away" (brush: Brush, is_round:
   for route in meander.plan(dabbed(brush, is_round, seed)).routes {
     expect first_stray(route, 36, (2 * brush).pow(2)) is none
     expect turns(route) * 100 >= route.size() * 40
+  }
+}
+
+// A search for the worst masks found these, which simpler rules for slivers get wrong.
+test "slivers that meet other cuts, or face each other across a slit, stay close" {
+  set_time_limit(120s)
+  corners: List<(Int, Int)> = each(
+    [(58, 60), (74, 82), (10, 144), (0, 30), (27, 1), (139, 2), (90, 55), (58, 85)],
+    [(136, 38), (87, 43), (93, 15), (113, 41), (22, 144), (137, 62), (69, 1), (27, 53), (108, 64)],
+  )
+
+  for route in meander.plan(painted(24, false, corners)).routes {
+    expect first_stray(route, 36, 48 * 48) is none
   }
 }
 

@@ -1,6 +1,6 @@
 import meander { Cell, Favor, Mask, Place, Plan, Section }
 import ./checks { cell, expect_path_through, looked_up, spread, turns }
-import ./shapes { Outline, from_bits, outlined, speckled }
+import ./shapes { Outline, dabbed, from_bits, outlined, speckled }
 
 // The model: floods the mask a cell at a time, starting each part from its first cell in reading
 // order.
@@ -89,6 +89,12 @@ type Percent = Int where 0 <= it <= 100
 
 test "random masks are covered" (columns: Side, rows: Side, left_out: Percent, seed: u64) {
   expect_covered(speckled(columns, rows, 100 - left_out, seed))
+}
+
+type Brush = Int where 1 <= it <= 6
+
+test "masks with several solid parts are covered" (brush: Brush, is_round: Bool, seed: u64) {
+  expect_covered(dabbed(brush, is_round, seed))
 }
 
 test "larger shapes are covered" { expect_covered(outlined(each(Outline.all), 27)) }

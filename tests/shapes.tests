@@ -36,7 +36,13 @@ pub fn dabbed(width: Int, is_round: Bool, seed: u64) -> Mask {
   var rng = random.new(seed)
   corners =
     List.filled_by(2 + rng.below(16), _ => (Int(rng.below(4 * width)), Int(rng.below(4 * width))))
-  Mask.new(5 * width, 5 * width, (column, row) => corners.any(((left, top)) => {
+  painted(width, is_round, corners)
+}
+
+// A dab of the brush for each of these top left corners.
+pub fn painted(width: Int, is_round: Bool, corners: [(Int, Int)]) -> Mask {
+  side = width + (corners.map(((left, top)) => max(left, top)).max() else 0)
+  Mask.new(side, side, (column, row) => corners.any(((left, top)) => {
     (x, y) = (2 * (column - left) + 1 - width, 2 * (row - top) + 1 - width)
     if is_round { x * x + y * y <= width * width } else { max(x.abs(), y.abs()) < width }
   }))
