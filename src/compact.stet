@@ -19,7 +19,8 @@ pub fn grow(mask: Mask) -> Forest {
   (columns, rows) = (Span { start: 0, end: mask.columns }, Span { start: 0, end: mask.rows })
   grow_within(edit forest, :horizontal, columns, rows)
 
-  // Slivers that lie side by side may each have been left for the other to hold together.
+  // No mask is known to need this last pass. But it makes each part one tree whatever the stitches
+  // have left undone, so the proof of that doesn't depend on them.
   forest.join_pairs(most_new_elbows)
   forest
 }
@@ -96,6 +97,13 @@ fn stitch(edit forest: Forest, axis: Axis, line: Int, seam: Span, length: Int) {
   claim terminates
   claim forest.mask == old forest.mask
 
+  // About half of all seams lie between just two blocks, and leave nothing to choose.
+  if length == 2 and seam.size() == 1 {
+    block = axis.block(line, seam.start)
+    if forest.has_pair(block, axis) { forest.join(block, axis) }
+    return
+  }
+
   var crossings = List<Crossing>(), rest = seam
   while next_stretch(edit forest, axis, line, rest) is some(stretch) {
     invariant every crossing in crossings { is_crossable(forest.mask, axis, line, crossing.at) }
@@ -104,6 +112,14 @@ fn stitch(edit forest: Forest, axis: Axis, line: Int, seam: Span, length: Int) {
     rest.start = stretch.end
     if is_sliver(forest, axis, line, seam, stretch, length) { continue }
     at = best_crossing(forest, axis, line, stretch)
+
+    // Most of the others are one stretch, which needs no list.
+    if stretch == seam {
+      prove is_crossable(forest.mask, axis, line, at)
+      forest.join(axis.block(line, at), axis)
+      return
+    }
+
     crossings.push(Crossing { at, offset: offset_from_middle(seam, at) })
   }
 
