@@ -226,6 +226,7 @@ pub fn plan(mask: Mask, favor: Favor = :turns) -> Plan {
 // Which route visits a cell and when, or none if the cell isn't in the mask.
 pub fn Plan.locate(self, cell: Cell) -> Place? {
   claim never panics
+  claim terminates
 
   step = try @tour.step_at(cell)
   route = @tour.loop_at(step)
