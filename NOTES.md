@@ -17,13 +17,15 @@
 1. Every included cell is visited exactly once, and no other cell is visited.
 2. Looking up a step's cell and then that cell's step gives the step back, and the other way around.
 3. The pen never jumps: every move is to a cell that shares a side with the last one.
-4. Each connected part of a mask gets one route of its own.
+4. Each connected part of a mask gets one route of its own, which ends beside its start.
 5. Sections cover the whole route, in order, and none is more than a cell longer than another.
 6. A route stays close to where it just was, unless I asked for straight runs. In n steps it gets at
    most 3√n cells away in a rectangle, and 6√n in a mask, as the crow flies. That's for every n up to
    w², where w is the shape's narrowest width in cells: a rectangle's shorter side, or the widest
    round or square brush that could paint the mask.
 7. Asking for straight runs never gives me more turns than asking for turns.
+8. A mask has just the blocks that I described.
+9. Going through a route or a section in order gives the same cells as looking up each step.
 
 ## Other rules that a user would notice
 - Blocks that only touch at a corner are in different parts.
@@ -34,4 +36,5 @@
   side is odd and the other is even, no route can, and it ends somewhere on the opposite edge.
 - A rectangle with a side of 0 has a route with no steps, and a mask with no blocks has no routes.
 - The longer sections come first. If there are more sections than cells, the last ones are empty.
+- `Mask.new` asks about each block once, in reading order.
 - In a mask's picture, the blocks past the end of a short line are left out.

@@ -75,26 +75,53 @@ and few turns, though not always the fewest possible. A call fails with a `Probl
 negative or too large, a picture has some other character, `count` is below 1, or a section lies
 outside the route.
 
+Staying close means that n steps lead at most 3√n cells away in a rectangle, and 6√n in a mask, as the
+crow flies. That's for every n up to w², where w is the shape's narrowest width in cells: a
+rectangle's shorter side, or the widest round or square brush that could paint the mask. Along a
+narrow corridor, any route has to go further.
+
 A rectangle's route isn't stored, so it may have up to 2^63 - 1 cells. A lookup takes logarithmic
 time, which was about 150 ns among 100 million cells, and going through them in order took about 10 ns
 each. A mask's routes are stored, in about 16 bytes for each cell of its grid, and a lookup on one takes
-constant time. Planning a full mask of 100 million cells took 4 s for turns and 14 s for straight
-runs, and a speckled one took 4 s and 32 s. A mask's grid may have up to 2^32 blocks.
+constant time. Planning a full mask of 100 million cells took 3 s for turns and 17 s for straight
+runs, and a speckled one took 4 s and 20 s. A mask's grid may have up to 2^32 blocks.
 
 ## What's proved
-These are proved of `cell_at`, `step_at`, `locate` and `sections`, for every size and both favors.
+These hold for every size and both favors.
+- A mask has just the blocks that you described to `Mask.new` or `Mask.parse`, and four cells for each.
+  Neither refuses a description that's valid and within the size limit.
 - A rectangle's route visits each of its cells exactly once, and no other cell.
 - A plan's routes together visit each cell of the mask exactly once, and no other cell.
-- Looking up a step's cell and then that cell's step gives the step back, and the other way around.
-  `locate` agrees with the routes. No lookup overflows or reads out of range.
 - Every move is to a cell that shares a side with the last one, in rectangles and in masks. So no
   route can cross from one part of a mask to another.
+- Each connected part gets just one route, since cells of the mask that share a side are always on the
+  same route. None of a plan's routes is empty, and each ends just below its start.
+- Looking up a step's cell and then that cell's step gives the step back, and the other way around.
+  `locate` agrees with the routes.
+- `cells` and `cells_in` give the same cells as `cell_at`, in order, and then end.
 - Sections cover the route in order, with no gap or overlap, and their lengths differ by at most one.
+- `cell_at`, `step_at`, `locate`, `cells` and `cells_in` always finish and never panic. They don't
+  overflow, read out of range or recurse.
+- `plan` always finishes, and doesn't overflow or read out of range.
+
+Here is where those proofs stop.
+- `Mask.new` is proved for a function whose answer depends only on the block. One that changes
+  something or uses a port, such as one that draws random numbers, is only tested.
+- `plan` recurses, and isn't proved to fit on the stack. Each level halves a side of the mask, so it
+  goes fewer than 40 levels deep.
+- `Mask.new`, `Mask.parse`, `rectangle` and `sections` aren't proved to finish without a panic. What's
+  said of them is about the calls that return or fail.
+- They assume that memory doesn't run out, and take the claims of Stet's own libraries as given, such
+  as those on `graph.UnionFind` and on splitting a text into lines.
 
 ## What's only tested
-- Planning finishes, and gives each connected part just one route, which ends beside its start. That's
-  compared with a flood fill, on every mask of four by three blocks and on larger ones.
-- A mask has the cells that you described to `Mask.new` or `Mask.parse`.
-- `cells` and `cells_in` give the same cells as `cell_at`.
-- Routes are compact, and a square whose side is a power of two gets Hilbert's own curve.
+- Routes stay as close as is said above. That's measured from every step of every route, over every
+  number of steps, in small rectangles and in masks that are painted at random. Shapes of millions of
+  cells are measured over each power of two. The trees of a mask are grown by a heuristic, so some
+  mask may do worse. The worst that a search found was 5.4√n.
+- A square whose side is a power of two gets Hilbert's own curve.
 - Favoring straight runs gives few turns, and never more than favoring turns does.
+- Which cell a route starts at, where a rectangle's route ends, the order of a mask's routes and that
+  they go clockwise. A mask's routes are compared with a flood fill, on every mask of four by three
+  blocks and on larger ones.
+- The longer sections come first, and a refusal names the right `Problem`.
