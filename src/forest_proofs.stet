@@ -137,26 +137,7 @@ proof fn lone_blocks_are_loops(layout: Layout) {
 
   prove every region: Region {
     if layout.is_closed(region) { layout.has_whole_trees(region) }
-  } by {
-    prove every a: Cell {
-      every b: Cell {
-        if layout.has(a) and layout.has(b) and layout.tree(a) == layout.tree(b) and region.has(a) {
-          region.has(b)
-        }
-      }
-    } by {
-      index_is_unique(layout, a.x / 2, a.y / 2, b.x / 2, b.y / 2)
-      circles_its_block(layout, layout.next(a))
-    }
   }
-}
-
-proof fn circles_its_block(layout: Layout, cell: Cell) {
-  require layout.has(cell), every links in layout.links { links == Links {} }
-
-  spec next = layout.next(cell)
-  claim layout.has(next) and next.x / 2 == cell.x / 2 and next.y / 2 == cell.y / 2
-  claim next.x % 2 == 1 - cell.y % 2 and next.y % 2 == cell.x % 2
 }
 
 proof fn same_trees_keep_loops(before: Layout, after: Layout) {
@@ -325,17 +306,6 @@ proof fn link_merges_loops(before: Layout, after: Layout, block: Block, axis: Ax
     }
   }
 
-  prove every cell: Cell {
-    if before.has(cell) {
-      after.tree(cell)
-        == if before.tree(cell) == first or before.tree(cell) == second {
-          min(first, second)
-        } else {
-          before.tree(cell)
-        }
-    }
-  }
-
   splice_merges_loops(before, after, a, b)
 }
 
@@ -430,7 +400,6 @@ proof fn whole_trees_can_be_swapped(before: Layout, other: Layout, after: Layout
 
       // Whichever forest this tree's links came from, the first one's route can't leave the piece.
       prove before.is_closed(piece)
-      prove piece.has(b)
     }
   }
 }
