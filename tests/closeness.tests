@@ -87,3 +87,13 @@ test "a solid part stays as close wherever its neighbor begins" {
     }
   }
 }
+
+test "the stem of a T stays close" {
+  letter = Mask.new(65, 65, (column, row) => row < 8 or 27 <= column < 35)
+  expect first_stray(meander.plan(letter).routes[0], 36, 16 * 16) is none
+}
+
+test "a bar between two slits stays close" {
+  slit = Mask.new(32, 32, (column, _) => column != 13 and column != 18)
+  expect first_stray(meander.plan(slit).routes[1], 36, 8 * 8) is none
+}
