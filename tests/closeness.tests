@@ -2,7 +2,7 @@
 // number of steps.
 import meander { Mask, Route }
 import ./checks { turns }
-import ./shapes { Outline, dabbed, outlined, painted }
+import ./shapes { Bar, Outline, barred, dabbed, outlined, painted, stroked }
 
 // Finds a step, and a number of steps n up to `most`, in which the route gets further away than the
 // square root of `limit * n`.
@@ -52,6 +52,41 @@ test "n steps in a mask lead at most 6 √n cells away" (brush: Brush, is_round:
   for route in meander.plan(dabbed(brush, is_round, seed)).routes {
     expect first_stray(route, 36, (2 * brush).pow(2)) is none
     expect turns(route) * 100 >= route.size() * 40
+  }
+}
+
+// No place in the mask is less than `brush` blocks wide.
+fn expect_close(mask: Mask, brush: Int) {
+  for route in meander.plan(mask).routes {
+    expect first_stray(route, 36, (2 * brush).pow(2)) is none
+  }
+}
+
+test "that holds in masks of long strokes too" (brush: Brush, seed: u64) {
+  set_time_limit(120s)
+  expect_close(stroked(brush, seed), brush)
+}
+
+// A cut can split a long arm lengthwise in any proportion, and leave a thin strip on both sides.
+test "a long arm stays close wherever it lies" {
+  set_time_limit(120s)
+  brush = each(4, 5, 6, 8)
+  side = 8 * brush + each(0, 1)
+  (has_slits, is_transposed) = (each(false, true), each(false, true))
+  for left in brush + 1..side - 2 * brush {
+    right = left + brush
+    var bars: List<Bar> = [(left, 0, brush, side)]
+    if has_slits {
+      bars.extend([(0, 0, left - 1, side), (right + 1, 0, side - right - 1, side)])
+    } else {
+      bars.push((0, 0, side, brush))
+    }
+
+    if is_transposed {
+      bars = bars.map(((x, y, width, height)) => (y, x, height, width))
+    }
+
+    expect_close(barred(bars), brush)
   }
 }
 

@@ -47,3 +47,24 @@ pub fn painted(width: Int, is_round: Bool, corners: [(Int, Int)]) -> Mask {
     if is_round { x * x + y * y <= width * width } else { max(x.abs(), y.abs()) < width }
   }))
 }
+
+// A rectangle of blocks, as its left, top, width and height.
+pub type Bar = (Int, Int, Int, Int)
+
+pub fn barred(bars: [Bar]) -> Mask {
+  columns = bars.map(((left, _, width, _)) => left + width).max() else 0
+  rows = bars.map(((_, top, _, height)) => top + height).max() else 0
+  Mask.new(columns, rows, (column, row) => bars.any(((left, top, width, height)) => {
+    left <= column < left + width and top <= row < top + height
+  }))
+}
+
+// Scatters long strokes of a square brush that's `width` blocks wide, across and down.
+pub fn stroked(width: Int, seed: u64) -> Mask {
+  var rng = random.new(seed)
+  barred(List.filled_by(2 + rng.below(8), _ => {
+    (along, across) = (Int(rng.below(4 * width)), Int(rng.below(8 * width)))
+    (length, breadth) = (width + rng.below(8 * width), width + rng.below(width))
+    if rng.below(2) == 0 { (along, across, length, breadth) } else { (across, along, breadth, length) }
+  }))
+}
