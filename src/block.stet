@@ -28,6 +28,11 @@ pub data Span { start: Int, end: Int }
 
 pub fn Span.size(self) -> Int { @end - @start }
 
+pub fn Span.has(self, at: Int) -> Bool { @start <= at < @end }
+
+// Of two positions in the middle, this is the later one.
+pub fn Span.middle(self) -> Int { @start + @size() / 2 }
+
 // The first unbroken stretch of positions that pass a test.
 pub fn Span.first_stretch(self, passes: fn(Int) -> Bool) -> Span? {
   var start = @start

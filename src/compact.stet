@@ -1,11 +1,12 @@
 // Grows trees whose routes turn often and stay close to where they just were.
 //
-// It cuts the mask in half, grows the trees of each half, and links those near the middle of the
-// seam. So a route finishes one neighborhood before it moves on, at every scale, and no trunk runs
-// along an edge where the route would have to follow it in a straight line.
+// It cuts the mask in two, grows the trees of each side, and links those in the middle of the seam.
+// So a route finishes one neighborhood before it moves on, at every scale, and no trunk runs along
+// an edge where the route would have to follow it in a straight line.
 //
-// A cut that passes close to an edge shaves off a sliver. Grown by itself, that would be just such
-// a trunk. So it's left in short pieces, and each is linked to the ground that it was cut from.
+// A cut that runs along an edge shaves off a thin strip. Grown by itself, that would be just such a
+// trunk. So a link goes in the middle of the mask's whole width there, on whichever side of the cut
+// that is. The other side is left in short pieces, and each is linked across the cut.
 
 import ./block { Axis, Span }
 import ./forest { Forest, most_new_elbows }
@@ -26,7 +27,7 @@ pub fn grow(mask: Mask) -> Forest {
 }
 
 // The area is `along` on the axis, and `across` on the other one.
-// allow(deep-input): each cut halves a side, and a side has at most 2^32 blocks.
+// allow(deep-input): each cut takes over a quarter off a side, which has at most 2^32 blocks.
 fn grow_within(edit forest: Forest, axis: Axis, along: Span, across: Span) {
   proved require lies_within(forest, axis, along) and lies_within(forest, axis.other(), across)
   decreases along.size() + across.size()
@@ -47,10 +48,10 @@ fn grow_within(edit forest: Forest, axis: Axis, along: Span, across: Span) {
 
   if long.size() < 2 { return }
 
-  middle = long.start + long.size() / 2
-  grow_within(edit forest, long_axis, Span { ..long, end: middle }, short)
-  grow_within(edit forest, long_axis, Span { ..long, start: middle }, short)
-  stitch(edit forest, long_axis, middle - 1, short, long.size())
+  cut = narrowest_cut(forest, long_axis, long, short)
+  grow_within(edit forest, long_axis, Span { ..long, end: cut }, short)
+  grow_within(edit forest, long_axis, Span { ..long, start: cut }, short)
+  stitch(edit forest, long_axis, cut - 1, short, long.size())
 }
 
 spec fn lies_within(forest: Forest, axis: Axis, span: Span) -> Bool {
@@ -87,6 +88,46 @@ fn is_empty_line(forest: Forest, axis: Axis, line: Int, across: Span) -> Bool {
   true
 }
 
+// Where the far side of a cut starts. Of the cuts in the middle third of `along`, it's the one that
+// parts the fewest blocks, so it keeps clear of an edge if it can. Ties go to the nearest the
+// middle.
+fn narrowest_cut(forest: Forest, axis: Axis, along: Span, across: Span) -> Int {
+  proved require lies_within(forest, axis, along) and lies_within(forest, axis.other(), across)
+  proved require along.size() >= 2
+  claim never panics
+  claim terminates
+  claim along.start < result < along.end
+
+  middle = along.middle()
+  if along.size() < 6 { return middle }
+
+  var best = middle, fewest = pairs_across(forest, axis, middle - 1, across)
+  for offset in 1..=along.size() / 6 {
+    invariant along.start < best < along.end
+
+    for cut in [middle + offset, middle - offset] {
+      invariant along.start < best < along.end
+
+      pairs = pairs_across(forest, axis, cut - 1, across)
+      if pairs < fewest { (best, fewest) = (cut, pairs) }
+    }
+  }
+
+  best
+}
+
+// At how many places along a seam its two sides touch.
+fn pairs_across(forest: Forest, axis: Axis, line: Int, seam: Span) -> Int {
+  var count = 0
+  for at in seam.start..seam.end {
+    invariant 0 <= count <= at - seam.start
+
+    count += Int(forest.has_pair(axis.block(line, at), axis))
+  }
+
+  count
+}
+
 // A place for a link, and how far it is from the middle of its seam.
 type Crossing { at: Int, offset: Int }
 
@@ -97,10 +138,12 @@ fn stitch(edit forest: Forest, axis: Axis, line: Int, seam: Span, length: Int) {
   claim terminates
   claim forest.mask == old forest.mask
 
-  // About half of all seams lie between just two blocks, and leave nothing to choose.
+  // About half of all seams lie between just two blocks, and have just one place for a link.
   if length == 2 and seam.size() == 1 {
     block = axis.block(line, seam.start)
-    if forest.has_pair(block, axis) { forest.join(block, axis) }
+    if not forest.has_pair(block, axis) { return }
+    width = whole_width(forest, axis, line, seam, seam, length)
+    if seam.has(width.middle()) { forest.join(block, axis) }
     return
   }
 
@@ -110,8 +153,9 @@ fn stitch(edit forest: Forest, axis: Axis, line: Int, seam: Span, length: Int) {
     decreases rest.end - rest.start
 
     rest.start = stretch.end
-    if is_sliver(forest, axis, line, seam, stretch, length) { continue }
-    at = best_crossing(forest, axis, line, stretch)
+    width = whole_width(forest, axis, line, seam, stretch, length)
+    if not stretch.has(width.middle()) { continue }
+    at = best_crossing(forest, axis, line, stretch, width)
 
     // Most of the others are one stretch, which needs no list.
     if stretch == seam {
@@ -159,66 +203,56 @@ fn next_stretch(edit forest: Forest, axis: Axis, line: Int, seam: Span) -> Span?
   Span { start, end }
 }
 
-// Whether a stretch crosses a thin strip between an edge of the mask and an earlier cut, with more
-// of the mask on the far side of that cut.
-fn is_sliver(
+// If a stretch crosses a thin strip between an edge of the mask and an earlier cut, this extends it
+// over the ground beyond that cut. It stops once the middle is out of the stretch.
+fn whole_width(
   forest: Forest,
   axis: Axis,
   line: Int,
   seam: Span,
   stretch: Span,
   length: Int,
-) -> Bool {
-  if 4 * stretch.size() > length { return false }
+) -> Span {
+  proved require 0 <= line < forest.extent(axis) and lies_within(forest, axis.other(), stretch)
+  claim never panics
+  claim terminates
+  claim stretch.start - stretch.size() - 1 <= result.start <= stretch.start
+  claim stretch.end <= result.end <= stretch.end + stretch.size() + 1
 
-  before = Span { start: stretch.start - stretch.size() - 1, end: stretch.start }
-  after = Span { start: stretch.end, end: stretch.end + stretch.size() + 1 }
-  if not forest.has_pair(axis.block(line, stretch.end), axis) {
-    stretch.start == seam.start and is_solid(forest, axis, line, before)
-  } else if not forest.has_pair(axis.block(line, stretch.start - 1), axis) {
-    stretch.end == seam.end and is_solid(forest, axis, line, after)
-  } else {
-    false
-  }
-}
+  if 2 * stretch.size() > length { return stretch }
 
-// Whether the two sides of a line touch all the way along a span.
-fn is_solid(forest: Forest, axis: Axis, line: Int, span: Span) -> Bool {
-  for at in span.start..span.end {
-    if not forest.has_pair(axis.block(line, at), axis) { return false }
+  var start = stretch.start, end = stretch.end
+  if start == seam.start and not forest.has_pair(axis.block(line, end), axis) {
+    limit = start - stretch.size() - 1
+    while start > limit and forest.has_pair(axis.block(line, start - 1), axis) { start -= 1 }
+  } else if end == seam.end and not forest.has_pair(axis.block(line, start - 1), axis) {
+    limit = end + stretch.size() + 1
+    while end < limit and forest.has_pair(axis.block(line, end), axis) { end += 1 }
   }
 
-  true
+  Span { start, end }
 }
 
-// Of the few places in the middle of a stretch, the one where a link makes the most turns.
-fn best_crossing(forest: Forest, axis: Axis, line: Int, stretch: Span) -> Int {
-  proved require lies_within(forest, axis.other(), stretch) and stretch.start < stretch.end
+// The middle of a width. If that has two places in the stretch, it's the one where a link makes
+// more turns.
+fn best_crossing(forest: Forest, axis: Axis, line: Int, stretch: Span, width: Span) -> Int {
+  proved require lies_within(forest, axis.other(), stretch)
+  proved require stretch.has(width.middle())
   proved require every at in stretch.start..stretch.end {
     is_crossable(forest.mask, axis, line, at)
   }
 
-  claim never panics
   claim stretch.start <= result < stretch.end
 
-  margin = max(stretch.size() - 3, 0) / 2
-  var best = stretch.start + margin
-  for at in best + 1..stretch.end - margin {
-    invariant stretch.start <= best < at
+  at = width.middle()
+  if width.size() % 2 == 1 or at == stretch.start { return at }
 
-    prove is_crossable(forest.mask, axis, line, at) and is_crossable(forest.mask, axis, line, best)
-    if merit(forest, axis, line, stretch, at) > merit(forest, axis, line, stretch, best) {
-      best = at
-    }
-  }
+  prove is_crossable(forest.mask, axis, line, at) and is_crossable(forest.mask, axis, line, at - 1)
+  gain = forest.new_elbows(axis.block(line, at), axis)
+    - forest.new_elbows(axis.block(line, at - 1), axis)
 
-  best
-}
-
-fn merit(forest: Forest, axis: Axis, line: Int, stretch: Span, at: Int) -> (Int, Int, Int) {
   // Ties go to alternate sides, or the links in a narrow strip would all lie along one edge.
-  side = if line % 2 == 0 { at } else { -at }
-  (forest.new_elbows(axis.block(line, at), axis), -offset_from_middle(stretch, at), side)
+  if gain > 0 or gain == 0 and line % 2 == 0 { at } else { at - 1 }
 }
 
 // The distance is in half blocks.

@@ -29,10 +29,10 @@ test drawn {
 }
 
 test "the links in a narrow strip change sides" {
-  expect drawn("####\n####") == [
-    "o o-o o",
-    "| | | |",
-    "o-o o-o",
+  expect drawn("########\n########") == [
+    "o-o-o o-o o-o-o",
+    "  | | | | | |",
+    "o-o o-o o-o o-o",
   ]
 }
 

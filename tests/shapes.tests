@@ -65,6 +65,10 @@ pub fn stroked(width: Int, seed: u64) -> Mask {
   barred(List.filled_by(2 + rng.below(8), _ => {
     (along, across) = (Int(rng.below(4 * width)), Int(rng.below(8 * width)))
     (length, breadth) = (width + rng.below(8 * width), width + rng.below(width))
-    if rng.below(2) == 0 { (along, across, length, breadth) } else { (across, along, breadth, length) }
+    if rng.below(2) == 0 {
+      (along, across, length, breadth)
+    } else {
+      (across, along, breadth, length)
+    }
   }))
 }
