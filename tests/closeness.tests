@@ -103,6 +103,69 @@ test "slivers that meet other cuts, or face each other across a slit, stay close
   }
 }
 
+// A search found these too. They stray if every cut goes through the very middle.
+test "tangles of bars stay close" {
+  set_time_limit(120s)
+  (brush, bars): (Int, List<Bar>) = each(
+    (
+      10,
+      [
+        (46, 38, 10, 12),
+        (17, 38, 10, 11),
+        (6, 30, 10, 37),
+        (28, 44, 11, 16),
+        (44, 40, 30, 10),
+        (27, 48, 16, 22),
+        (7, 48, 10, 14),
+        (17, 56, 10, 12),
+        (4, 46, 12, 10),
+        (34, 49, 10, 22),
+        (34, 34, 11, 11),
+        (3, 49, 14, 13),
+      ],
+    ),
+    (
+      14,
+      [
+        (43, 53, 32, 17),
+        (59, 14, 14, 20),
+        (81, 39, 77, 48),
+        (71, 22, 15, 38),
+        (66, 38, 21, 14),
+        (43, 71, 40, 26),
+        (69, 35, 79, 57),
+        (64, 0, 29, 20),
+        (73, 80, 14, 14),
+        (46, 10, 25, 14),
+      ],
+    ),
+  )
+
+  expect_close(barred(bars), brush)
+}
+
+// This is the worst mask known. It misses the rule, as NOTES.md says, and it mustn't get worse.
+test "the worst tangle strays less than 6.5 √n cells" {
+  set_time_limit(120s)
+  tangle = barred([
+    (24, 49, 67, 24),
+    (53, 30, 24, 24),
+    (83, 24, 44, 24),
+    (56, 14, 24, 41),
+    (84, 72, 24, 127),
+    (55, 29, 24, 26),
+    (99, 37, 24, 24),
+    (88, 132, 24, 24),
+    (59, 48, 26, 25),
+    (78, 4, 32, 24),
+    (79, 125, 24, 25),
+    (56, 0, 47, 27),
+    (6, 80, 24, 24),
+  ])
+
+  for route in meander.plan(tangle).routes { expect first_stray(route, 42, 48 * 48) is none }
+}
+
 // These are held to a tighter limit, so that a change which makes routes a little worse shows too.
 test "every route of the plain outlines stays closer than that, at each size" {
   set_time_limit(120s)
