@@ -1,6 +1,10 @@
 # Notes
 
 ## Open questions about the spec
+- **Is it enough that masks nearly always keep rule 6?** A search can build tangles of bars that miss
+  its factor of 6, and the worst so far gets 6.44√n away. No plain or random mask is known to miss
+  it. A firm limit would take another way of growing the trees, and a larger factor would still only
+  be measured.
 - **Does "favoring straight runs or turns" apply to rectangles too?** We read it as being about masks
   alone, since Hilbert's subdivision leaves no such choice. For straight runs in a rectangle with
   even sides, use a full mask.
@@ -8,6 +12,7 @@
   it began. Asking for straight runs gives up compactness, so turns are the default.
 - **How close is "close"?** The spec gives no measure, so rule 6 has ours. It allows for a shape's
   width, since any route has to go straight along a corridor. Its factors were found by measuring.
+  One thin spot or sharp corner makes the whole mask count as narrow, and then the rule says little.
 - **What are "equal-length sections" when the cells don't divide evenly?** The caller says how many
   sections there are, and their lengths differ by at most one cell.
 - **May a rectangle's route move diagonally?** The spec only rules that out for masks. We rule it out

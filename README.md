@@ -78,13 +78,15 @@ outside the route.
 Staying close means that n steps lead at most 3√n cells away in a rectangle, and 6√n in a mask, as the
 crow flies. That's for every n up to w², where w is the shape's narrowest width in cells: a
 rectangle's shorter side, or the widest round or square brush that could paint the mask. Along a
-narrow corridor, any route has to go further.
+narrow corridor, any route has to go further. The figure for masks isn't a guarantee: a few contrived
+ones go a little beyond it.
 
 A rectangle's route isn't stored, so it may have up to 2^63 - 1 cells. A lookup takes logarithmic
 time, which was about 150 ns among 100 million cells, and going through them in order took about 10 ns
 each. A mask's routes are stored, in about 16 bytes for each cell of its grid, and a lookup on one takes
-constant time. Planning a full mask of 100 million cells took 3 s for turns and 17 s for straight
-runs, and a speckled one took 4 s and 20 s. A mask's grid may have up to 2^32 blocks.
+constant time, though `locate` does a binary search among the routes. Planning a full mask of 100
+million cells took 4 s for turns and 11 s for straight runs, and a speckled one took 7 s and 22 s. A
+mask's grid may have up to 2^32 blocks.
 
 ## What's proved
 These hold for every size and both favors.
@@ -107,8 +109,8 @@ These hold for every size and both favors.
 Here is where those proofs stop.
 - `Mask.new` is proved for a function whose answer depends only on the block. One that changes
   something or uses a port, such as one that draws random numbers, is only tested.
-- `plan` recurses, and isn't proved to fit on the stack. Each level halves a side of the mask, so it
-  goes fewer than 40 levels deep.
+- `plan` recurses, and isn't proved to fit on the stack. Each level takes over a quarter off a side
+  of the mask, so it goes fewer than 70 levels deep.
 - `Mask.new`, `Mask.parse`, `rectangle` and `sections` aren't proved to finish without a panic. What's
   said of them is about the calls that return or fail.
 - They assume that memory doesn't run out, and take the claims of Stet's own libraries as given, such
@@ -116,9 +118,10 @@ Here is where those proofs stop.
 
 ## What's only tested
 - Routes stay as close as is said above. That's measured from every step of every route, over every
-  number of steps, in small rectangles and in masks that are painted at random. Shapes of millions of
-  cells are measured over each power of two. The trees of a mask are grown by a heuristic, so some
-  mask may do worse. The worst that a search found was 5.4√n.
+  number of steps, in small rectangles, in masks that are painted at random and along arms at every
+  offset. Shapes of millions of cells are measured over each power of two. The trees of a mask are
+  grown by a heuristic, and some masks do worse. The worst that a search found was 6.44√n, in a tangle
+  of 13 bars.
 - A square whose side is a power of two gets Hilbert's own curve.
 - Favoring straight runs gives few turns, and never more than favoring turns does.
 - Which cell a route starts at, where a rectangle's route ends, the order of a mask's routes and that
