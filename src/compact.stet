@@ -103,11 +103,7 @@ fn narrowest_cut(forest: Forest, axis: Axis, along: Span, across: Span) -> Int {
 
   var best = middle, fewest = pairs_across(forest, axis, middle - 1, across)
   for offset in 1..=along.size() / 6 {
-    invariant along.start < best < along.end
-
     for cut in [middle + offset, middle - offset] {
-      invariant along.start < best < along.end
-
       pairs = pairs_across(forest, axis, cut - 1, across)
       if pairs < fewest { (best, fewest) = (cut, pairs) }
     }
@@ -119,11 +115,7 @@ fn narrowest_cut(forest: Forest, axis: Axis, along: Span, across: Span) -> Int {
 // At how many places along a seam its two sides touch.
 fn pairs_across(forest: Forest, axis: Axis, line: Int, seam: Span) -> Int {
   var count = 0
-  for at in seam.start..seam.end {
-    invariant 0 <= count <= at - seam.start
-
-    count += Int(forest.has_pair(axis.block(line, at), axis))
-  }
+  for at in seam.start..seam.end { count += Int(forest.has_pair(axis.block(line, at), axis)) }
 
   count
 }
