@@ -1,38 +1,30 @@
 # Notes
 
 ## Open questions about the spec
-- **Is it enough that masks nearly always keep rule 6?** A search can build tangles of bars that miss
-  its factor of 6, and the worst so far gets 6.44√n away. No plain or random mask is known to miss
-  it. A firm limit would take another way of growing the trees, and a larger factor would still only
-  be measured.
-- **Does "favoring straight runs or turns" apply to rectangles too?** We read it as being about masks
-  alone, since Hilbert's subdivision leaves no such choice. For straight runs in a rectangle with
-  even sides, use a full mask.
-- **Should straight runs be compact as well?** They can't be, because a long run leads away from where
-  it began. Asking for straight runs gives up compactness, so turns are the default.
-- **How close is "close"?** The spec gives no measure, so rule 6 has ours. It allows for a shape's
-  width, since any route has to go straight along a corridor. Its factors were found by measuring.
-  One thin spot or sharp corner makes the whole mask count as narrow, and then the rule says little.
-- **What are "equal-length sections" when the cells don't divide evenly?** The caller says how many
-  sections there are, and their lengths differ by at most one cell.
-- **May a rectangle's route move diagonally?** The spec only rules that out for masks. We rule it out
-  for rectangles too, so their routes don't all end in the same corner.
+None.
 
 ## Rules that must always hold
 1. Every included cell is visited exactly once, and no other cell is visited.
 2. Looking up a step's cell and then that cell's step gives the step back, and the other way around.
-3. The pen never jumps: every move is to a cell that shares a side with the last one.
+3. A route never jumps, even in a rectangle: each cell shares a side with the last one.
 4. Each connected part of a mask gets one route of its own, which ends beside its start.
-5. Sections cover the whole route, in order, and none is more than a cell longer than another.
+5. Sections cover the whole route or job, in order, and none is more than a cell longer than another.
 6. A route stays close to where it just was, unless I asked for straight runs. In n steps it gets at
-   most 3√n cells away in a rectangle, and 6√n in a mask, as the crow flies. That's for every n up to
-   w², where w is the shape's narrowest width in cells: a rectangle's shorter side, or the widest
-   round or square brush that could paint the mask.
+   most 3√n cells away in a rectangle, as the crow flies. In a mask the aim is 6√n, which contrived
+   shapes may miss a little. That's for every n up to w², where w is the shape's narrowest width in
+   cells: a rectangle's shorter side, or the widest round or square brush that could paint the mask.
 7. Asking for straight runs never gives me more turns than asking for turns.
 8. A mask has just the blocks that I described.
 9. Going through a route or a section in order gives the same cells as looking up each step.
+10. A job draws every cell of the mask exactly once and no other, and its lookups agree both ways.
+11. Following the strokes of any run of steps gives just those steps' cells, in order. So the pen is
+    never down between two parts.
+12. Each pass starts at the undrawn cell nearest to the pen, as the crow flies. A tie goes to the
+    smaller y, then the smaller x.
 
 ## Other rules that a user would notice
+- Only masks have a favor. For straight runs in a rectangle with even sides, use a full mask.
+- One thin spot or sharp corner makes a whole mask count as narrow, and then rule 6 says little.
 - Blocks that only touch at a corner are in different parts.
 - A mask's routes come in the order that reading it line by line reaches their parts. Each goes
   clockwise from the leftmost cell of its top row, and ends just below that cell.
@@ -43,3 +35,10 @@
 - The longer sections come first. If there are more sections than cells, the last ones are empty.
 - `Mask.new` asks about each block once, in reading order.
 - In a mask's picture, the blocks past the end of a short line are left out.
+- A home with a coordinate beyond a billion either way is refused as too large.
+- A pass goes around its route's loop in the usual direction, and stops at the cell before the one
+  where it entered. The next pass is chosen from there.
+- A stroke ends only at a turn or at the last cell, and the next begins on that same cell. A loop isn't
+  closed, and a lone cell is a dot.
+- Each pass, or piece of one, gives one travel and then its strokes, even if the pen is there already.
+  The first travel of any run is from home, and there's none back.
