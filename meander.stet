@@ -2,7 +2,7 @@
 
 pub module
 
-part laws
+part strokes, laws
 
 import ./src/cell as cells
 import ./src/compact
@@ -152,7 +152,7 @@ pub fn Route.cells_in(self, section: Section) -> Cells fails Problem {
   claim succeeds == (0 <= section.start <= section.end <= @size())
   claim if succeeds { @is_walked_by(result, section) }
 
-  if not (0 <= section.start <= section.end <= @size()) { fail :outside_route }
+  if not section.is_within(@size()) { fail :outside_route }
   @walk(section)
 }
 

@@ -5,6 +5,9 @@ pub data Section { start: Int, end: Int }
 
 pub fn Section.size(self) -> Int { @end - @start }
 
+// Whether it's a run of the steps below `total`. An empty run counts.
+pub fn Section.is_within(self, total: Int) -> Bool { 0 <= @start <= @end <= total }
+
 // Whether the sections follow one another from 0 to `total`, with no gap or overlap.
 pub spec fn covers(sections: [Section], total: Int) -> Bool {
   (every section in sections { 0 <= section.start <= section.end <= total })
