@@ -15,6 +15,7 @@ pub proof fn cell_is_found_again(route: Route, cell: Cell) {
   match route.shape {
     :rectangle(area) => hilbert.cell_is_found_again(area, cell)
     :part(tour, _) => tours.cell_is_found_again(tour.value, cell)
+    :pass(lap) => tours.cell_is_found_again(lap.tour.value, cell)
   }
 }
 
@@ -27,6 +28,7 @@ pub proof fn never_jumps(route: Route, step: Int) {
   match route.shape {
     :rectangle(area) => hilbert.never_jumps(area, step)
     :part(tour, steps) => tours.never_jumps(tour.value, steps, steps.start + step)
+    :pass(lap) => laps.never_jumps(lap, step)
   }
 }
 

@@ -4,9 +4,11 @@ pub module
 
 part strokes, laws
 
+import hint
 import ./src/cell as cells
 import ./src/compact
 import ./src/hilbert { Rectangle }
+import ./src/lap as laps { Lap }
 import ./src/mask as masks
 import ./src/problem
 import ./src/section as sections
@@ -30,8 +32,10 @@ pub type Problem = problem.Problem
 pub type Route { shape: Shape }
   claim if @shape is :part(tour, steps) { tour.loops.has(steps) }
 
-// A part of a mask is one section of the tour that all of its parts share.
-type Shape = rectangle(Rectangle) | part(Frozen<Tour>, Section)
+// A part of a mask is one section of the tour that all of its parts share. A pass goes around such
+// a section from any of its steps. It has its own case, which the lookups mark as cold, because a
+// plan's lookups were 10 to 45% slower when the two were one.
+type Shape = rectangle(Rectangle) | part(Frozen<Tour>, Section) | pass(Lap)
 
 // The route through a rectangle of cells, which starts at (0, 0). It isn't stored, so the rectangle
 // may have as many cells as an Int can count.
@@ -54,6 +58,7 @@ pub fn Route.size(self) -> Int {
   match @shape {
     :rectangle(area) => area.size()
     :part(_, steps) => steps.size()
+    :pass(lap) => lap.size()
   }
 }
 
@@ -69,6 +74,10 @@ pub fn Route.cell_at(self, step: Int) -> Cell? {
     } else {
       none
     }
+    :pass(lap) => {
+      hint.cold_path()
+      if 0 <= step < lap.size() { lap.cell_at(step) } else { none }
+    }
   }
 }
 
@@ -82,6 +91,10 @@ pub fn Route.step_at(self, cell: Cell) -> Int? {
     :part(tour, steps) => {
       step = try tour.step_at(cell)
       if steps.start <= step < steps.end { step - steps.start } else { none }
+    }
+    :pass(lap) => {
+      hint.cold_path()
+      lap.step_at(cell)
     }
   }
 }
@@ -104,8 +117,9 @@ pub fn Route.sections(self, count: Int) -> List<Section> fails Problem {
 pub type Cells { cursor: Cursor, left: Int }
   claim @left >= 0
   claim if @cursor is :part(tour, step) { 0 <= step and step + @left <= tour.size() }
+  claim if @cursor is :pass(lap, step) { 0 <= step and step + @left <= lap.size() }
 
-type Cursor = rectangle(hilbert.Walk) | part(Frozen<Tour>, Int)
+type Cursor = rectangle(hilbert.Walk) | part(Frozen<Tour>, Int) | pass(Lap, Int)
 
 // The cell that `next` will give after so many others, or none if there are too few.
 pub spec fn Cells.ahead(self, count: Int) -> Cell? {
@@ -113,6 +127,7 @@ pub spec fn Cells.ahead(self, count: Int) -> Cell? {
   match @cursor {
     :rectangle(walk) => walk.ahead(count)
     :part(tour, step) => tour.cell_at(step + count)
+    :pass(lap, step) => lap.cell_at(step + count)
   }
 }
 
@@ -130,6 +145,10 @@ pub Cells is Iterator {
       :part(tour, step) => {
         step += 1
         tour.cell_at(step - 1)
+      }
+      :pass(lap, step) => {
+        step += 1
+        lap.cell_at(step - 1)
       }
     }
   }
@@ -175,6 +194,7 @@ fn Route.walk(self, section: Section) -> Cells {
   cursor: Cursor = match @shape {
     :rectangle(area) => :rectangle(area.walk_from(section.start))
     :part(tour, steps) => :part(tour, steps.start + section.start)
+    :pass(lap) => :pass(lap, section.start)
   }
 
   Cells { cursor, left: section.size() }

@@ -1,0 +1,48 @@
+import ./cell { Cell, share_a_side }
+import ./section { Section }
+import ./tour as tours { Tour }
+
+// Once around the loop that has `index` in a tour. It starts at the tour's step `entry`, goes on
+// past the loop's end to its start, and stops just before `entry`. Its own steps are numbered
+// from 0.
+pub type Lap { pub readonly tour: Frozen<Tour>, pub readonly index: Int, pub readonly entry: Int }
+  claim 0 <= @index < @tour.loops.size
+  claim @tour.loops[@index].start <= @entry < @tour.loops[@index].end
+
+// Goes around the loop that has a step of the tour, from that step.
+pub fn Lap.new(take tour: Frozen<Tour>, entry: Int) -> Lap {
+  require 0 <= entry < tour.size()
+
+  index = tour.loop_at(entry)
+  Lap { tour, index, entry }
+}
+
+fn Lap.steps(self) -> Section { @tour.loops[@index] }
+
+pub fn Lap.size(self) -> Int { @steps().size() }
+
+pub fn Lap.cell_at(self, step: Int) -> Cell {
+  require 0 <= step < @size()
+
+  in_tour = @entry + step
+  @tour.cell_at(if in_tour < @steps().end { in_tour } else { in_tour - @size() })
+}
+
+pub fn Lap.step_at(self, cell: Cell) -> Int? {
+  in_tour = try @tour.step_at(cell)
+  if not (@steps().start <= in_tour < @steps().end) { return none }
+  if in_tour >= @entry { in_tour - @entry } else { in_tour + @size() - @entry }
+}
+
+// The loop ends just below its start, so going on from the one to the other isn't a jump either.
+pub proof fn never_jumps(lap: Lap, step: Int) {
+  require 1 <= step < lap.size()
+  claim share_a_side(lap.cell_at(step - 1), lap.cell_at(step))
+
+  in_tour = lap.entry + step
+  if in_tour < lap.steps().end {
+    tours.never_jumps(lap.tour.value, lap.steps(), in_tour)
+  } else if in_tour > lap.steps().end {
+    tours.never_jumps(lap.tour.value, lap.steps(), in_tour - lap.size())
+  }
+}
