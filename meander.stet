@@ -2,12 +2,13 @@
 
 pub module
 
-part strokes, laws
+part strokes, jobs, laws
 
 import hint
 import ./src/cell as cells
 import ./src/compact
 import ./src/hilbert { Rectangle }
+import ./src/itinerary as itineraries
 import ./src/lap as laps { Lap }
 import ./src/mask as masks
 import ./src/problem

@@ -11,7 +11,7 @@ Problem is Shown {
   fn text(self) -> Text {
     match self {
       :negative_size => "a width or a height is negative"
-      :too_large => "there are too many cells or sections to number"
+      :too_large => "there are too many cells or sections to number, or the home is too far away"
       :no_sections => "a route has to be cut into at least one section"
       :outside_route => "the section isn't a part of this route"
       :unknown_character(line, column) => "line {line}, column {column} isn't '#', '.' or a space"

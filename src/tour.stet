@@ -13,8 +13,8 @@ const unvisited = -1
 // All of a mask's cells in one numbering, loop after loop. The loops share one table of steps,
 // since a table for each would cover the same ground many times where parts lie inside one another.
 pub type Tour {
-  width: Int,
-  height: Int,
+  pub readonly width: Int,
+  pub readonly height: Int,
   // For each step, its cell's index in `steps`.
   order: List<Int>,
   // For each cell, row by row, its step or `unvisited`.
