@@ -8,7 +8,7 @@ import hint
 import ./src/cell as cells
 import ./src/compact
 import ./src/hilbert { Rectangle }
-import ./src/itinerary as itineraries
+import ./src/itinerary as itineraries { Itinerary }
 import ./src/lap as laps { Lap }
 import ./src/mask as masks
 import ./src/problem
@@ -22,7 +22,7 @@ pub type Cell = cells.Cell
 // A region made of two-by-two blocks. Make one with `Mask.new` or `Mask.parse`.
 pub type Mask = masks.Mask
 
-// The steps of a route from `start` up to, but not including, `end`.
+// The steps of a route or a job from `start` up to, but not including, `end`.
 pub type Section = sections.Section
 
 // Why a call was refused.

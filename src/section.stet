@@ -1,6 +1,6 @@
 import ./problem { Problem }
 
-// The steps of a route from `start` up to, but not including, `end`.
+// The steps of a route or a job from `start` up to, but not including, `end`.
 pub data Section { start: Int, end: Int }
 
 pub fn Section.size(self) -> Int { @end - @start }

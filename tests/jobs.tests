@@ -1,4 +1,4 @@
-import meander { Cell, Favor, Job, Mask, Plan }
+import meander { Cell, Favor, Job, Mask, Plan, Section }
 import ./checks { cell, expect_path_through, looked_up }
 import ./shapes { Outline, dabbed, from_bits, outlined, speckled }
 
@@ -36,6 +36,27 @@ fn expect_like_the_model(mask: Mask, home: Cell) {
         expect model[index - 1].1.all(here => pass.route.step_at(here) is none)
       }
     }
+
+    expect_steps(job, mask, model.map(pass => pass.1))
+  }
+}
+
+// Expects the job's steps to go straight through these passes, and to cover just the mask.
+fn expect_steps(job: Job, mask: Mask, passes: [List<Cell>]) {
+  var step = 0
+  for index, cells in passes {
+    expect job.passes[index].steps == Section { start: step, end: step + cells.size }
+    for here in cells {
+      expect job.cell_at(step) == here and job.step_at(here) == step
+      step += 1
+    }
+  }
+
+  expect job.size() == step and job.cell_at(-1) is none and job.cell_at(step) is none
+  for y in -1..=2 * mask.rows {
+    for x in -1..=2 * mask.columns {
+      expect (job.step_at(cell(x, y)) is not none) == mask.has_cell(cell(x, y))
+    }
   }
 }
 
@@ -57,8 +78,30 @@ test "a pass counts from where the pen entered, and the plan doesn't change" {
   expect plan.routes[0].cell_at(0) == cell(0, 0)
 }
 
+test "a job's steps go straight through its passes" {
+  job = job_of("##.#\n#..#", cell(9, 2))
+  expect job.size() == 20 and job.cell_at(8) == cell(3, 1) and job.step_at(cell(0, 0)) == 16
+  expect job.cell_at(20) is none and job.step_at(cell(4, 0)) is none
+
+  far = each(Int.min_value(), Int.max_value())
+  expect job.cell_at(far) is none and job.step_at(cell(far, far)) is none
+}
+
+test "a job is cut into sections as a route is" {
+  job = job_of("##.#\n#..#", cell(9, 2))
+  expect job.sections(3).map(section => section.size()) == [7, 7, 6]
+  for count in 1..=25 {
+    expect job.sections(count) == meander.rectangle(20, 1).sections(count)
+  }
+
+  expect job.sections(each(0, -1)) fails :no_sections
+  expect job.sections(Int.max_value()) fails :too_large
+}
+
 test "a mask with no blocks has no passes" {
-  expect job_of(each("", "\n\n", "..\n.."), cell(3, -4)).passes.is_empty()
+  job = job_of(each("", "\n\n", "..\n.."), cell(3, -4))
+  expect job.passes.is_empty() and job.size() == 0
+  expect job.cell_at(0) is none and job.step_at(cell(0, 0)) is none
 }
 
 test "a home may be a billion away, and no more" {
