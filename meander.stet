@@ -2,7 +2,7 @@
 
 pub module
 
-part strokes, jobs, laws
+part strokes, jobs, moves, laws
 
 import hint
 import ./src/cell as cells

@@ -15,6 +15,7 @@ pub data Leg { lap: Lap, steps: Section }
 // straight through them.
 pub type Itinerary {
   tour: Frozen<Tour>,
+  pub readonly home: Cell,
   pub readonly legs: List<Leg>,
   // For each of the tour's loops, its index in `legs`.
   leg_of_loop: List<Int>,
@@ -38,7 +39,7 @@ pub fn nearest_first(take tour: Frozen<Tour>, home: Cell) -> Itinerary {
     legs.push(Leg { lap, steps })
   }
 
-  Itinerary { tour, legs, leg_of_loop }
+  Itinerary { tour, home, legs, leg_of_loop }
 }
 
 pub fn Itinerary.size(self) -> Int { @legs.last()?.steps.end else 0 }

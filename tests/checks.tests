@@ -1,9 +1,14 @@
 // What the tests expect of every route, and ways to measure one.
-import meander { Cell, Route, Stroke }
+import meander { Cell, Favor, Job, Mask, Route, Stroke }
 
 pub fn cell(x: Int, y: Int) -> Cell { Cell { x, y } }
 
 pub fn share_a_side(a: Cell, b: Cell) -> Bool { (a.x - b.x).abs() + (a.y - b.y).abs() == 1 }
+
+// A test that calls this runs for both favors.
+pub fn job_of(picture: Str, home: Cell) -> Job {
+  meander.job(meander.plan(Mask.parse(picture), each(Favor.all)), home)
+}
 
 pub fn looked_up(route: Route) -> List<Cell> {
   List.filled_by(route.size(), step => route.cell_at(step) else panic("no step {step}"))

@@ -1,5 +1,5 @@
 import meander { Cell, Favor, Job, Mask, Plan, Section }
-import ./checks { cell, expect_path_through, looked_up }
+import ./checks { cell, expect_path_through, job_of, looked_up }
 import ./shapes { Outline, dabbed, from_bits, outlined, speckled }
 
 // The model: looks at every undrawn cell for each pass. It gives each pass's route and cells.
@@ -58,10 +58,6 @@ fn expect_steps(job: Job, mask: Mask, passes: [List<Cell>]) {
       expect (job.step_at(cell(x, y)) is not none) == mask.has_cell(cell(x, y))
     }
   }
-}
-
-fn job_of(picture: Str, home: Cell) -> Job {
-  meander.job(meander.plan(Mask.parse(picture), each(Favor.all)), home)
 }
 
 test "the nearest route is drawn first" {
