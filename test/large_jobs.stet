@@ -1,0 +1,107 @@
+// Makes jobs of large masks as a user's program would, checks every move and prints how long each
+// took. Its argument is the masks' side in blocks, which is 1,000 by default.
+import meander { Cell, Favor, Job, Mask }
+import random
+
+const origin = Cell { x: 0, y: 0 }
+const far_away = Cell { x: 1_000_000_000, y: -1_000_000_000 }
+
+// Follows the moves a cell at a time, and returns how many there are.
+fn check_moves(job: Job, home: Cell) -> Int {
+  var pen = home, step = -1, count = 0
+  for move in job.moves() {
+    if move.from != pen { panic("move {count} doesn't start at the pen") }
+    while pen != move.to or move.kind is :travel {
+      pen = match move.kind {
+        :travel => move.to
+        :stroke => Cell {
+          x: pen.x + (move.to.x - pen.x).sign(),
+          y: pen.y + (move.to.y - pen.y).sign(),
+        }
+      }
+
+      step += 1
+      if job.cell_at(step) != pen or job.step_at(pen) != step { panic("step {step} is wrong") }
+      if move.kind is :travel { break }
+    }
+
+    count += 1
+  }
+
+  if step + 1 != job.size() { panic("the moves ended at step {step}") }
+  count
+}
+
+fn try_mask(name: Str, mask: Mask, home: Cell) {
+  plan = meander.plan(mask)
+  start = Clock.monotonic()
+  job = meander.job(plan, home)
+  taken = Clock.monotonic() - start
+  if job.size() != plan.routes.sum(route => route.size()) { panic("the {name} isn't covered") }
+
+  moves = check_moves(job, home)
+  Console.print("{name}: {taken.ms()} ms for a job of {job.passes.size} passes and {moves} moves")
+}
+
+fn chessboard(side: Int) -> Mask {
+  Mask.new(side, side, (column, row) => (column + row) % 2 == 0)
+}
+
+// Half a million parts have to be planned, ordered and drawn in under ten seconds.
+fn try_deadline(favor: Favor) {
+  start = Clock.monotonic()
+  job = meander.job(meander.plan(chessboard(1000), favor), origin)
+  moves = job.moves().count()
+  taken = Clock.monotonic() - start
+  Console.print("chessboard, {favor.name}: {taken.ms()} ms from the mask to the last move")
+
+  if taken >= 10s { panic("that's too slow") }
+  if job.passes.size != 500_000 or moves != 2_000_000 {
+    panic("the chessboard has the wrong moves")
+  }
+
+  for index, (x, y) in [(0, 0), (2, 2), (1, 4)] {
+    if job.passes[index].route.cell_at(0) != Cell { x, y } {
+      panic("pass {index} starts elsewhere")
+    }
+  }
+}
+
+fn main() {
+  side = if Env.args() is [given] {
+    given.to_int() else panic("the side isn't a number")
+  } else {
+    1000
+  }
+
+  for favor in Favor.all { try_deadline(favor) }
+
+  var rng = random.new(1)
+  try_mask("chessboard", chessboard(side), far_away)
+  try_mask("square", Mask.new(side, side, (_, _) => true), far_away)
+  try_mask(
+    "nested corners",
+    Mask.new(side, side, (column, row) => max(column, row) % 2 == 0),
+    origin,
+  )
+  try_mask("sparse specks", Mask.new(side, side, (_, _) => rng.below(200) == 0), origin)
+  try_mask("dotted row", Mask.new(side * side, 1, (_, _) => rng.below(3) == 0), far_away)
+  try_mask("dotted column", Mask.new(1, side * side, (_, _) => rng.below(3) == 0), origin)
+
+  disc_among_specks = Mask.new(side, side, (column, row) => {
+    (2 * column - side).pow(2) + (2 * row - side).pow(2) < side * side / 2
+      or (column + row) % 2 == 0
+  })
+
+  try_mask("disc among specks", disc_among_specks, Cell { x: side, y: side })
+
+  specks_in_a_net = Mask.new(side, side, (column, row) => {
+    column % 4 == 0 or row % 4 == 0 or column % 4 == 2 and row % 4 == 2
+  })
+
+  try_mask("specks in a net", specks_in_a_net, origin)
+
+  // Clusters within clusters make the pen take long hops at every scale.
+  dust = Mask.new(side, side, (column, row) => ((column | row) & 0x1111_1111) == 0)
+  try_mask("dust", dust, origin)
+}
