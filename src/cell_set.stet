@@ -45,6 +45,9 @@ fn CellSet.nearest_in_square(self, pen: Cell, reach: Int) -> Cell? {
 
   var best: Cell? = none
   for y in top..bottom {
+    // Most rows of a large square are empty, and this finds that out many cells at a time.
+    if not @included[y * @width + left..y * @width + right].has(true) { continue }
+
     for x in left..right {
       if not @included[y * @width + x] { continue }
       cell = Cell { x, y }
