@@ -1,7 +1,11 @@
 # Notes
 
 ## Open questions about the spec
-None.
+- **Is rule 7 about a plan's routes alone, and not a job's passes?** We read it so. The two cells where
+  a pass starts and stops aren't turns, and rule 12 may enter a loop at another cell for each favor.
+  So a pass of straight runs can have up to two more turns. `##.##./..####/#..##./#.####` from (6, 5)
+  takes 33 moves for straight runs and 31 for turns. To avoid that, a job would have to break rule 12
+  or change the plan.
 
 ## Rules that must always hold
 1. Every included cell is visited exactly once, and no other cell is visited.

@@ -195,3 +195,20 @@ test "a bar between two slits stays close" {
   slit = Mask.new(32, 32, (column, _) => column != 13 and column != 18)
   expect first_stray(meander.plan(slit).routes[1], 36, 8 * 8) is none
 }
+
+type Near = Int where -20 <= it <= 200
+
+// A pass goes on from its route's end to its start, which the tests above never do.
+test "a job's passes stay as close as the routes" (
+  brush: Brush,
+  is_round: Bool,
+  seed: u64,
+  x: Near,
+  y: Near,
+) {
+  set_time_limit(120s)
+  mask = if is_round { dabbed(brush, true, seed) } else { stroked(brush, seed) }
+  for pass in meander.job(meander.plan(mask), meander.Cell { x, y }).passes {
+    expect first_stray(pass.route, 36, (2 * brush).pow(2)) is none
+  }
+}

@@ -1,6 +1,6 @@
 import meander { Favor, Mask }
-import ./checks { turns }
-import ./shapes { Outline, outlined }
+import ./checks { cell, turns }
+import ./shapes { Outline, outlined, speckled }
 
 fn turns_of(mask: Mask, favor: Favor) -> List<Int> {
   meander.plan(mask, favor).routes.map(route => turns(route))
@@ -43,4 +43,14 @@ test "turns are the default" {
   mask = outlined(:disc, 9)
   expect meander.plan(mask).routes[0].cells().list()
     == meander.plan(mask, :turns).routes[0].cells().list()
+}
+
+// The cells where a pass starts and stops aren't turns, and the two jobs may enter a loop at
+// different cells. NOTES.md asks the owner about this.
+test "a pass of straight runs has at most two more turns than one that favors turns" (seed: u64) {
+  (mask, home) = (speckled(12, 8, 60, seed), cell(6, 5))
+  turning = meander.job(meander.plan(mask, :turns), home).passes.sorted_by(pass => pass.route_index)
+  for pass in meander.job(meander.plan(mask, :straight_runs), home).passes {
+    expect turns(pass.route) <= turns(turning[pass.route_index].route) + 2
+  }
 }
