@@ -33,7 +33,7 @@ pub Moves is Iterator {
     piece = Section { start: @later.start - leg.steps.start, end: end - leg.steps.start }
 
     @pen = leg.lap.cell_at(piece.start)
-    @strokes = Route { shape: :pass(leg.lap) }.trace_steps(piece)
+    @strokes = Route { shape: :pass(leg.lap) }.start_strokes(piece)
     @later.start = end
     Move { kind: :travel, from, to: @pen }
   }

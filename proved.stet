@@ -1,6 +1,6 @@
 // What a caller sees over several calls of `next`, which a claim can't make itself.
 
-import ./meander { Route, Section }
+import ./meander { Cell, Route, Section }
 
 // A loop over a section meets the cell of each of its steps, in order, and then ends.
 pub fn loop_agrees_with_lookups(route: Route, section: Section) -> Bool fails meander.Problem {
@@ -16,4 +16,62 @@ pub fn loop_agrees_with_lookups(route: Route, section: Section) -> Bool fails me
   }
 
   cells.next() is none
+}
+
+// A pen that's put down at the first stroke, and then follows them all, inks the cell of each of
+// the section's steps, in order, and no other.
+pub fn strokes_ink_the_section(route: Route, section: Section) -> Bool fails meander.Problem {
+  claim never panics
+  claim terminates
+  claim if 0 <= section.start <= section.end <= route.size() { succeeds and result }
+
+  var strokes = route.strokes_in(section), inked = section.start, pen: Cell? = none
+  loop {
+    invariant identical(strokes.route, route) and strokes.steps.end == section.end
+    invariant section.start <= inked <= section.end
+    invariant if pen is none {
+      inked == section.start
+    } else {
+      inked > 0 and route.cell_at(inked - 1) == pen
+    }
+
+    invariant if strokes.steps.size() == 0 {
+      inked == section.end
+    } else {
+      inked == strokes.steps.start + Int(pen is not none)
+    }
+
+    decreases strokes.steps.size()
+
+    spec steps = strokes.steps
+    stroke = strokes.next() else return inked == section.end
+    var here = stroke.from
+    if pen is none {
+      if route.cell_at(inked) != here { return false }
+      inked += 1
+    } else if pen != here {
+      return false
+    }
+
+    while here != stroke.to {
+      invariant steps.start < inked <= steps.start + stroke.length() + 1
+      invariant route.cell_at(inked - 1) == here and stroke.leads_to(inked - 1 - steps.start, here)
+      decreases section.end - inked
+
+      prove stroke.leads_to(inked - steps.start, route.cell_at(inked))
+      here = nearer(here, stroke.to)
+      if route.cell_at(inked) != here { return false }
+      inked += 1
+    }
+
+    pen = here
+  }
+}
+
+// The next cell on the way to another.
+fn nearer(from: Cell, to: Cell) -> Cell {
+  Cell {
+    x: from.x + Int(to.x > from.x) - Int(to.x < from.x),
+    y: from.y + Int(to.y > from.y) - Int(to.y < from.y),
+  }
 }

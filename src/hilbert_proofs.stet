@@ -130,3 +130,12 @@ pub proof fn never_jumps(area: Rectangle, step: Int) {
 
   moves_by_a_side(max(area.width, area.height), min(area.width, area.height), step)
 }
+
+// A rectangle that's one cell wide or high is gone along from end to end.
+pub proof fn line_is_straight(area: Rectangle) {
+  require min(area.width, area.height) == 1
+  claim every step in 0..area.size() {
+    area.cell_at(step)
+      == if area.height == 1 { Cell { x: step, y: 0 } } else { Cell { x: 0, y: step } }
+  }
+}
