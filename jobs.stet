@@ -8,6 +8,16 @@ const farthest_home = 1_000_000_000
 // A plan's routes, in the order that a plotter draws them. Its steps are numbered from 0, straight
 // through its passes.
 pub type Job { pub readonly passes: List<Pass>, itinerary: Frozen<Itinerary> }
+  claim @passes.size == @itinerary.legs.size
+  claim every index, pass in @passes {
+    pass.route.shape is :pass(lap)
+      and identical(lap, @itinerary.legs[index].lap)
+      and pass.route_index == lap.index
+      and pass.steps == @itinerary.legs[index].steps
+  }
+
+// Where the pen waits.
+pub spec fn Job.home(self) -> Cell { @itinerary.home }
 
 // The drawing of one of a plan's routes, without lifting the pen.
 pub data Pass {
@@ -23,6 +33,20 @@ pub data Pass {
 // undrawn cell that's nearest to the pen, as the crow flies. A tie goes to the smaller y, then the
 // smaller x.
 pub fn job(planned: Plan, home: Cell) -> Job fails Problem {
+  claim never panics
+  claim terminates
+  claim succeeds == (home.x.abs() <= 1_000_000_000 and home.y.abs() <= 1_000_000_000)
+  claim if succeeds {
+    result.home() == home and result.passes.size == planned.routes.size
+  }
+
+  claim if succeeds { identical(result.itinerary.tour, planned.tour) }
+  claim if succeeds {
+    every cell: Cell {
+      (result.step_at(cell) is none) == (planned.locate(cell) is none)
+    }
+  }
+
   if min(home.x, home.y) < -farthest_home or max(home.x, home.y) > farthest_home { fail :too_large }
 
   itinerary = Frozen.of(itineraries.nearest_first(planned.tour, home))
@@ -37,12 +61,30 @@ pub fn job(planned: Plan, home: Cell) -> Job fails Problem {
 pub fn Job.size(self) -> Int { @itinerary.size() }
 
 // Where the pen is at a step, or none if the job has no such step.
-pub fn Job.cell_at(self, step: Int) -> Cell? { @itinerary.cell_at(step) }
+pub fn Job.cell_at(self, step: Int) -> Cell? {
+  claim never panics
+  claim terminates
+
+  @itinerary.cell_at(step)
+}
 
 // When the job draws a cell, or none if it never does.
-pub fn Job.step_at(self, cell: Cell) -> Int? { @itinerary.step_at(cell) }
+pub fn Job.step_at(self, cell: Cell) -> Int? {
+  claim never panics
+  claim terminates
+
+  @itinerary.step_at(cell)
+}
 
 // Cuts the job into `count` sections, just as a route is cut. One may span several passes.
 pub fn Job.sections(self, count: Int) -> List<Section> fails Problem {
+  claim succeeds == (1 <= count <= 1 << 56)
+  claim if succeeds { result.size == count and sections.covers(result, @size()) }
+  claim if succeeds {
+    every a in result {
+      every b in result { a.size() <= b.size() + 1 }
+    }
+  }
+
   sections.divide(@size(), count)
 }

@@ -15,7 +15,7 @@ pub proof fn cell_is_found_again(route: Route, cell: Cell) {
   match route.shape {
     :rectangle(area) => hilbert.cell_is_found_again(area, cell)
     :part(tour, _) => tours.cell_is_found_again(tour.value, cell)
-    :pass(lap) => tours.cell_is_found_again(lap.tour.value, cell)
+    :pass(lap) => laps.cell_is_found_again(lap, cell)
   }
 }
 
@@ -76,4 +76,61 @@ pub proof fn ends_beside_its_start(planned: Plan, index: Int) {
     and route.cell_at(route.size() - 1) is some(last)
     and last.x == first.x
     and last.y == first.y + 1
+}
+
+// Every step of a job has a cell, and that cell leads back to it. So no cell is drawn twice.
+pub proof fn job_step_is_found_again(made: Job, step: Int) {
+  claim (made.cell_at(step) is not none) == (0 <= step < made.size())
+  claim if made.cell_at(step) is some(cell) { made.step_at(cell) == step }
+
+  itineraries.step_is_found_again(made.itinerary.value, step)
+}
+
+pub proof fn job_cell_is_found_again(made: Job, cell: Cell) {
+  claim if made.step_at(cell) is some(step) { made.cell_at(step) == cell }
+
+  itineraries.cell_is_found_again(made.itinerary.value, cell)
+}
+
+// Of the cells that are still to be drawn, a pass starts at the one that's nearest to the pen. That
+// is at the cell before, or at home if there is none.
+pub proof fn pass_starts_at_the_nearest(made: Job, index: Int, later: Int) {
+  require 0 <= index < made.passes.size
+
+  spec start = made.passes[index].steps.start
+  claim if later >= start and made.cell_at(later) is some(undrawn) {
+    made.cell_at(start) is some(first)
+      and cells.is_preferred(made.cell_at(start - 1) else made.home(), first, undrawn)
+  }
+
+  itineraries.enters_at_the_nearest(made.itinerary.value, index, later)
+}
+
+// A job's steps go straight through its passes.
+pub proof fn steps_follow_the_passes(made: Job, index: Int, step: Int) {
+  require 0 <= index < made.passes.size
+
+  spec pass = made.passes[index]
+  claim pass.steps.start == if index == 0 { 0 } else { made.passes[index - 1].steps.end }
+  claim pass.steps.size() == pass.route.size()
+  claim if index == made.passes.size - 1 { pass.steps.end == made.size() }
+  claim if pass.steps.start <= step < pass.steps.end {
+    made.cell_at(step) == pass.route.cell_at(step - pass.steps.start)
+  }
+
+  itineraries.leg_is_followed(made.itinerary.value, index, step)
+}
+
+// A pass goes once around the route that it names, in the same direction.
+pub proof fn pass_follows_its_route(planned: Plan, home: Cell, index: Int, step: Int) {
+  claim if job(planned, home) returns made
+      and made.passes.get(index) is some(pass)
+      and 0 <= step < pass.route.size() {
+    planned.routes.get(pass.route_index) is some(route)
+      and route.size() == pass.route.size()
+      and pass.route.cell_at(0) is some(first)
+      and route.step_at(first) is some(entry)
+      and pass.route.cell_at(step)
+        == route.cell_at(entry + step - if entry + step < route.size() { 0 } else { route.size() })
+  }
 }

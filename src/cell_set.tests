@@ -1,6 +1,6 @@
 fn set_of(width: Int, height: Int, cells: [Cell]) -> CellSet {
   var set = CellSet.new(width, height)
-  for cell in cells { set.add(cell) }
+  for cell in cells { set.put(cell, true) }
   set
 }
 
@@ -16,7 +16,7 @@ test "ties go to the smaller y, then the smaller x" {
   var set = set_of(11, 11, cells)
   for cell in cells {
     expect set.nearest(Cell { x: 5, y: 5 }) == cell
-    set.remove(cell)
+    set.put(cell, false)
   }
 }
 
@@ -40,7 +40,7 @@ test "it finds what looking at every cell does" (
       is some(wanted) {
     expect set.nearest(pen) == wanted
     pen = wanted
-    set.remove(pen)
+    set.put(pen, false)
     cells.retain(cell => cell != pen)
   }
 }

@@ -156,3 +156,6 @@ pub fn Tour.loop_at(self, step: Int) -> Int {
 
   @loops.partition_point(steps => steps.end <= step)
 }
+
+// The index of the loop that visits a cell, or none if the cell isn't on the tour.
+pub fn Tour.loop_of(self, cell: Cell) -> Int? { @loop_at(try @step_at(cell)) }
