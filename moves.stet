@@ -12,17 +12,116 @@ pub type MoveKind = travel | stroke
 // with `list()`.
 pub type Moves {
   itinerary: Frozen<Itinerary>,
-  pen: Cell,
+  // Where the next move starts.
+  pub readonly pen: Cell,
   // What's left of the pass that the pen is on, or none before the first travel.
   strokes: Strokes?,
   // The job's steps after that.
   later: Section,
+  // The job that they draw, for the claims.
+  pub readonly job: ProofOnly<Job>,
+}
+  claim identical(@itinerary, @job.itinerary) and 0 <= @later.start <= @later.end <= @job.size()
+  claim if @strokes is some(strokes) and strokes.steps.start < strokes.steps.end {
+    @later.start > 0 and @job.is_finished_by(strokes, @pen, @later)
+  }
+
+// Whether the strokes go on from the pen to the end of a pass, or of the run, where `later` begins.
+spec fn Job.is_finished_by(self, strokes: Strokes, pen: Cell, later: Section) -> Bool {
+  require 0 < later.start <= @size()
+
+  leg = @itinerary.legs[@itinerary.leg_at(later.start - 1)]
+  strokes.route.shape is :pass(lap)
+    and identical(lap, leg.lap)
+    and later.start == leg.steps.start + strokes.steps.end
+    and later.start == min(later.end, leg.steps.end)
+    and strokes.route.cell_at(strokes.steps.start) == pen
+}
+
+// Whether the pen has reached a pass that it still has strokes to draw on.
+pub spec fn Moves.is_on_a_pass(self) -> Bool {
+  @strokes is some(strokes) and strokes.steps.start < strokes.steps.end
+}
+
+// The first of the job's steps that are left to draw. It's the pen's own, if that's on a pass.
+pub spec fn Moves.start(self) -> Int {
+  @later.start - if @strokes is some(strokes) { strokes.steps.size() } else { 0 }
+}
+
+pub spec fn Moves.end(self) -> Int { @later.end }
+
+// Where the pass that has a step ends.
+pub spec fn Job.end_of_pass(self, step: Int) -> Int {
+  claim if 0 <= step < @size() {
+    any pass in @passes {
+      pass.steps.start <= step < pass.steps.end and pass.steps.end == result
+    }
+  }
+
+  if 0 <= step < @size() { @passes[@itinerary.leg_at(step)].steps.end } else { step }
+}
+
+// Whether the stroke's cells are those of the job's steps from `start` on, in order.
+pub spec fn Job.has_stroke(self, start: Int, stroke: Stroke) -> Bool {
+  0 <= start
+    and start + stroke.length() < @size()
+    and @cell_at(start) == stroke.from
+    and @cell_at(start + stroke.length()) == stroke.to
+    and every step in start..=start + stroke.length() {
+      stroke.leads_to(step - start, @cell_at(step))
+    }
 }
 
 pub Moves is Iterator {
   fn next(edit self) -> Move? {
+    spec made = old @job
+    spec start = (old self).start()
+    spec stop = min((old self).end(), made.end_of_pass(start))
+
+    claim never panics
+    claim terminates
+    claim identical(@job, made) and @end() == (old self).end() and @start() <= @end()
+    claim (result is none) == (start == @end())
+    claim if result is some(move) {
+      move.from == old @pen
+        and move.to == @pen
+        and (move.kind is :stroke) == (old self).is_on_a_pass()
+    } else {
+      @start() == start
+    }
+
+    // A travel goes to the first cell of what's left, and then there are strokes to draw.
+    claim if result is some(move) and move.kind is :travel {
+      made.cell_at(start) == move.to and @start() == start and @is_on_a_pass()
+    }
+
+    // A stroke stays on its pass, and ends only at a turn or at the last cell.
+    claim if result is some(move) and move.kind is :stroke {
+      drawn = Stroke { from: move.from, to: move.to }
+      reached = start + drawn.length()
+      made.has_stroke(start, drawn)
+        and reached < stop
+        and if reached + 1 < stop {
+          @is_on_a_pass()
+            and @start() == reached
+            and reached > start
+            and not drawn.leads_to(drawn.length() + 1, made.cell_at(reached + 1))
+        } else {
+          not @is_on_a_pass() and @start() == stop
+        }
+    }
+
+    spec current = if @is_on_a_pass() { @itinerary.leg_at(@later.start - 1) } else { 0 }
     from = @pen
     if edit @strokes is some(strokes) and strokes.next() is some(stroke) {
+      spec taken = @itinerary.legs[current]
+      prove every step in taken.steps.start..taken.steps.end {
+        made.cell_at(step) == strokes.route.cell_at(step - taken.steps.start)
+      } by {
+        itineraries.leg_is_followed(made.itinerary.value, current, step)
+      }
+
+      proof itineraries.leg_is_followed(made.itinerary.value, current, start)
       @pen = stroke.to
       return Move { kind: :stroke, from, to: @pen }
     }
@@ -32,6 +131,7 @@ pub Moves is Iterator {
     end = min(@later.end, leg.steps.end)
     piece = Section { start: @later.start - leg.steps.start, end: end - leg.steps.start }
 
+    proof itineraries.leg_is_followed(@itinerary.value, @itinerary.leg_at(start), end - 1)
     @pen = leg.lap.cell_at(piece.start)
     @strokes = Route { shape: :pass(leg.lap) }.start_strokes(piece)
     @later.start = end
@@ -41,17 +141,43 @@ pub Moves is Iterator {
 
 // All of the job's moves, in order. Each pass gives one travel to its first cell, even if the pen
 // is there already, and then its strokes. The first travel is from home, and there's none back.
-pub fn Job.moves(self) -> Moves { @start_moves(Section { start: 0, end: @size() }) }
+pub fn Job.moves(self) -> Moves {
+  claim never panics
+  claim terminates
+  claim @is_started_by(result, Section { start: 0, end: @size() })
+
+  @start_moves(Section { start: 0, end: @size() })
+}
 
 // The moves that draw one section, starting from home. It doesn't have to go through the steps
 // before them.
 pub fn Job.moves_in(self, section: Section) -> Moves fails Problem {
+  claim never panics
+  claim terminates
+  claim succeeds == (0 <= section.start <= section.end <= @size())
+  claim if succeeds { @is_started_by(result, section) }
+
   if not section.is_within(@size()) { fail :outside_route }
   @start_moves(section)
+}
+
+// Whether the pen is at home, with just a section's steps to draw.
+pub spec fn Job.is_started_by(self, moves: Moves, section: Section) -> Bool {
+  identical(moves.job, self)
+    and moves.pen == @home()
+    and not moves.is_on_a_pass()
+    and moves.start() == section.start
+    and moves.end() == section.end
 }
 
 fn Job.start_moves(self, section: Section) -> Moves {
   require 0 <= section.start <= section.end <= @size()
 
-  Moves { itinerary: @itinerary, pen: @itinerary.home, strokes: none, later: section }
+  Moves {
+    itinerary: @itinerary,
+    pen: @itinerary.home,
+    strokes: none,
+    later: section,
+    job: proof_only(self),
+  }
 }

@@ -1,6 +1,6 @@
 // What a caller sees over several calls of `next`, which a claim can't make itself.
 
-import ./meander { Cell, Route, Section }
+import ./meander { Cell, Job, Route, Section, Stroke }
 
 // A loop over a section meets the cell of each of its steps, in order, and then ends.
 pub fn loop_agrees_with_lookups(route: Route, section: Section) -> Bool fails meander.Problem {
@@ -65,6 +65,50 @@ pub fn strokes_ink_the_section(route: Route, section: Section) -> Bool fails mea
     }
 
     pen = here
+  }
+}
+
+// A plotter that follows the moves from home inks the cell of each of the section's steps, in
+// order, and no other. Each move starts where the one before ended.
+pub fn moves_ink_the_section(job: Job, home: Cell, section: Section) -> Bool fails meander.Problem {
+  claim never panics
+  claim terminates
+  claim if home == job.home() and 0 <= section.start <= section.end <= job.size() {
+    succeeds and result
+  }
+
+  var moves = job.moves_in(section), inked = section.start, pen = home, is_down = false
+  if moves.pen != home { return false }
+  loop {
+    invariant identical(moves.job, job) and moves.end() == section.end and moves.pen == pen
+    invariant 0 <= moves.start() <= section.end
+    invariant inked == moves.start() + Int(moves.is_on_a_pass() and is_down)
+    decreases (section.end - moves.start(), Int(not moves.is_on_a_pass()))
+
+    spec start = moves.start()
+    move = moves.next() else return inked == section.end
+    if move.from != pen { return false }
+    if move.kind is :travel {
+      (pen, is_down) = (move.to, false)
+      continue
+    }
+
+    if not is_down {
+      if job.cell_at(inked) != pen { return false }
+      (inked, is_down) = (inked + 1, true)
+    }
+
+    spec stroke = Stroke { from: move.from, to: move.to }
+    while pen != move.to {
+      invariant start < inked <= start + stroke.length() + 1
+      invariant job.cell_at(inked - 1) == pen and stroke.leads_to(inked - 1 - start, pen)
+      decreases section.end - inked
+
+      prove stroke.leads_to(inked - start, job.cell_at(inked))
+      pen = nearer(pen, move.to)
+      if job.cell_at(inked) != pen { return false }
+      inked += 1
+    }
   }
 }
 
