@@ -82,8 +82,6 @@ pub proof fn ends_beside_its_start(planned: Plan, index: Int) {
 pub proof fn job_step_is_found_again(made: Job, step: Int) {
   claim (made.cell_at(step) is not none) == (0 <= step < made.size())
   claim if made.cell_at(step) is some(cell) { made.step_at(cell) == step }
-
-  itineraries.step_is_found_again(made.itinerary.value, step)
 }
 
 pub proof fn job_cell_is_found_again(made: Job, cell: Cell) {

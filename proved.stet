@@ -81,7 +81,6 @@ pub fn moves_ink_the_section(job: Job, home: Cell, section: Section) -> Bool fai
   if moves.pen != home { return false }
   loop {
     invariant identical(moves.job, job) and moves.end() == section.end and moves.pen == pen
-    invariant 0 <= moves.start() <= section.end
     invariant inked == moves.start() + Int(moves.is_on_a_pass() and is_down)
     decreases (section.end - moves.start(), Int(not moves.is_on_a_pass()))
 

@@ -120,7 +120,6 @@ proof fn goes_on_or_turns(route: Route, steps: Section, stroke: Stroke, cell: Ce
   }
 
   never_jumps(route, reached + 1)
-  prove stroke.leads_to(stroke.length(), route.cell_at(reached))
   if stroke.length() > 0 {
     step_is_found_again(route, reached - 1)
     step_is_found_again(route, reached + 1)

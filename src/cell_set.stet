@@ -58,7 +58,6 @@ pub fn CellSet.nearest(self, pen: Cell) -> Cell {
 
   var reach = 2
   loop {
-    invariant 2 <= reach < 1 << 59
     decreases (1 << 59) - reach
 
     // Whatever is outside the square is further away than `reach`.
@@ -96,17 +95,9 @@ fn CellSet.nearest_in_square(self, pen: Cell, reach: Int) -> Cell? {
 
   var best: Cell? = none
   for y in top..bottom {
-    invariant @is_best_before(pen, reach, best, left, y)
-
     // Most rows of a large square are empty, and this finds that out many cells at a time.
     row = @included[y * @width + left..y * @width + right]
-    if not row.has(true) {
-      prove every other: Cell {
-        if other.y == y and left <= other.x < right { @has(other) == row[other.x - left] }
-      }
-
-      continue
-    }
+    if not row.has(true) { continue }
 
     for x in left..right {
       invariant @is_best_before(pen, reach, best, x, y)

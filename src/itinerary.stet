@@ -42,7 +42,8 @@ pub fn nearest_first(take tour: Frozen<Tour>, home: Cell) -> Itinerary {
     invariant legs.size + leg_of_loop.count_of(not_yet) == tour.loops.size
     invariant are_matched(tour, legs, leg_of_loop) and are_numbered(legs)
     invariant enter_at_the_nearest(tour, home, legs, leg_of_loop)
-    invariant undrawn.width == tour.width and undrawn.height == tour.height
+
+    // The set holds just the cells of the loops that have no leg yet.
     invariant every cell: Cell {
       undrawn.has(cell) == (leg_of(tour, leg_of_loop, cell) == not_yet)
     }
@@ -56,10 +57,6 @@ pub fn nearest_first(take tour: Frozen<Tour>, home: Cell) -> Itinerary {
     proof a_cell_is_left(tour, leg_of_loop, undrawn)
     first = undrawn.nearest(pen)
     lap = Lap.new(tour, first)
-    prove every cell: Cell {
-      if undrawn.has(cell) { is_preferred(pen, first, cell) }
-    }
-
     erase(edit undrawn, lap)
 
     steps = Section { start: drawn, end: drawn + lap.size() }
@@ -84,10 +81,6 @@ fn cells_of(tour: Tour) -> CellSet {
       cells.has(cell) == (tour.step_at(cell) is some(at) and at < step)
     }
 
-    prove every cell: Cell { (tour.step_at(cell) == step) == (cell == tour.cell_at(step)) } by {
-      tours.cell_is_found_again(tour, cell)
-    }
-
     cells.put(tour.cell_at(step), true)
   }
 
@@ -107,8 +100,6 @@ fn erase(edit cells: CellSet, lap: Lap) {
   }
 
   for step in 0..lap.size() {
-    invariant cells.width == old cells.width and cells.height == old cells.height
-    invariant cells.size() == (old cells).size() - step
     invariant every cell: Cell {
       cells.has(cell)
         == ((old cells).has(cell) and not (lap.step_at(cell) is some(at) and at < step))

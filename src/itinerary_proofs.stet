@@ -87,16 +87,11 @@ proof fn leg_is_added(tour: Frozen<Tour>, home: Cell, legs: [Leg], leg_of_loop: 
   claim enter_at_the_nearest(tour, home, legs + [leg], updated)
 }
 
-pub proof fn step_is_found_again(itinerary: Itinerary, step: Int) {
-  claim if itinerary.cell_at(step) is some(cell) { itinerary.step_at(cell) == step }
-}
-
 pub proof fn cell_is_found_again(itinerary: Itinerary, cell: Cell) {
   claim if itinerary.step_at(cell) is some(step) { itinerary.cell_at(step) == cell }
 
   if leg_of(itinerary.tour, itinerary.leg_of_loop, cell) is some(index) {
     laps.cell_is_found_again(itinerary.legs[index].lap, cell)
-    if itinerary.step_at(cell) is some(step) { leg_is_followed(itinerary, index, step) }
   }
 }
 
