@@ -4,7 +4,6 @@ pub module
 
 part strokes, jobs, moves, laws
 
-import hint
 import ./src/cell as cells
 import ./src/compact
 import ./src/hilbert { Rectangle }
@@ -34,8 +33,9 @@ pub type Route { shape: Shape }
   claim if @shape is :part(tour, steps) { tour.loops.has(steps) }
 
 // A part of a mask is one section of the tour that all of its parts share. A pass goes around such
-// a section from any of its steps. It has its own case, which the lookups mark as cold, because a
-// plan's lookups were 10 to 45% slower when the two were one.
+// a section from any of its steps. It has its own case, because a plan's lookups were 10 to 45%
+// slower when the two were one. The lookups test for a part first, since its is the only work
+// that's quick enough for another test to show.
 type Shape = rectangle(Rectangle) | part(Frozen<Tour>, Section) | pass(Lap)
 
 // The route through a rectangle of cells, which starts at (0, 0). It isn't stored, so the rectangle
@@ -69,16 +69,13 @@ pub fn Route.cell_at(self, step: Int) -> Cell? {
   claim terminates
 
   match @shape {
-    :rectangle(area) => area.cell_at(step)
     :part(tour, steps) => if 0 <= step < steps.size() {
       tour.cell_at(steps.start + step)
     } else {
       none
     }
-    :pass(lap) => {
-      hint.cold_path()
-      if 0 <= step < lap.size() { lap.cell_at(step) } else { none }
-    }
+    :rectangle(area) => area.cell_at(step)
+    :pass(lap) => if 0 <= step < lap.size() { lap.cell_at(step) } else { none }
   }
 }
 
@@ -88,15 +85,12 @@ pub fn Route.step_at(self, cell: Cell) -> Int? {
   claim terminates
 
   match @shape {
-    :rectangle(area) => area.step_at(cell)
     :part(tour, steps) => {
       step = try tour.step_at(cell)
       if steps.start <= step < steps.end { step - steps.start } else { none }
     }
-    :pass(lap) => {
-      hint.cold_path()
-      lap.step_at(cell)
-    }
+    :rectangle(area) => area.step_at(cell)
+    :pass(lap) => lap.step_at(cell)
   }
 }
 
