@@ -34,8 +34,7 @@ pub type Route { shape: Shape }
 
 // A part of a mask is one section of the tour that all of its parts share. A pass goes around such
 // a section from any of its steps. It has its own case, because a plan's lookups were 10 to 45%
-// slower when the two were one. The lookups test for a part first, since its is the only work
-// that's quick enough for another test to show.
+// slower when the two were one. The lookups test for a part first, which saves it up to 10%.
 type Shape = rectangle(Rectangle) | part(Frozen<Tour>, Section) | pass(Lap)
 
 // The route through a rectangle of cells, which starts at (0, 0). It isn't stored, so the rectangle
