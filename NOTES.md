@@ -1,11 +1,7 @@
 # Notes
 
 ## Open questions about the spec
-- **Is rule 7 about a plan's routes alone, and not a job's passes?** We read it so. The two cells where
-  a pass starts and stops aren't turns, and rule 12 may enter a loop at another cell for each favor.
-  So a pass of straight runs can have up to two more turns. `##.##./..####/#..##./#.####` from (6, 5)
-  takes 33 moves for straight runs and 31 for turns. To avoid that, a job would have to break rule 12
-  or change the plan.
+None.
 
 ## Rules that must always hold
 1. Every included cell is visited exactly once, and no other cell is visited.
@@ -17,7 +13,8 @@
    most 3√n cells away in a rectangle, as the crow flies. In a mask the aim is 6√n, which contrived
    shapes may miss a little. That's for every n up to w², where w is the shape's narrowest width in
    cells: a rectangle's shorter side, or the widest round or square brush that could paint the mask.
-7. Asking for straight runs never gives me more turns than asking for turns.
+7. Asking for straight runs never gives a plan's route more turns than asking for turns. A job's pass
+   may have up to two more.
 8. A mask has just the blocks that I described.
 9. Going through a route or a section in order gives the same cells as looking up each step.
 10. A job draws every cell of the mask exactly once and no other, and its lookups agree both ways.
@@ -25,6 +22,8 @@
     never down between two parts.
 12. Each pass starts at the undrawn cell nearest to the pen, as the crow flies. A tie goes to the
     smaller y, then the smaller x.
+13. When I ask for sections by a limit, none has more cells than my limit.
+14. I never refill more often than I have to: no smaller number of sections would keep to my limit.
 
 ## Other rules that a user would notice
 - Only masks have a favor. For straight runs in a rectangle with even sides, use a full mask.
@@ -36,7 +35,10 @@
 - A rectangle's route ends at the other end of its longer side, or of its top if it's square. If that
   side is odd and the other is even, no route can, and it ends somewhere on the opposite edge.
 - A rectangle with a side of 0 has a route with no steps, and a mask with no blocks has no routes.
-- The longer sections come first. If there are more sections than cells, the last ones are empty.
+- The longer sections come first. If I ask for more sections than there are cells, the last ones are empty.
+- Rule 5 holds for sections by a limit too, so 10 cells with a limit of 4 give 4, 3 and 3, and not 4, 4 and 2.
+- By a limit, a route or a job with no cells has no sections. A limit below 1 is refused even then.
+- There may be at most 2^56 sections, by number or by a limit. More are refused as too large.
 - `Mask.new` asks about each block once, in reading order.
 - In a mask's picture, the blocks past the end of a short line are left out.
 - A home with a coordinate beyond a billion either way is refused as too large.

@@ -46,7 +46,7 @@ test "turns are the default" {
 }
 
 // The cells where a pass starts and stops aren't turns, and the two jobs may enter a loop at
-// different cells. NOTES.md asks the owner about this.
+// different cells. Rule 7 in NOTES.md allows for that.
 test "a pass of straight runs has at most two more turns than one that favors turns" (seed: u64) {
   (mask, home) = (speckled(12, 8, 60, seed), cell(6, 5))
   turning = meander.job(meander.plan(mask, :turns), home).passes.sorted_by(pass => pass.route_index)
