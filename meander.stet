@@ -107,6 +107,12 @@ pub fn Route.sections(self, count: Int) -> List<Section> fails Problem {
   sections.divide(@size(), count)
 }
 
+// Cuts the route into as few sections as will do, in order, with at most `limit` cells in each.
+// They're as even as those of `sections`, and a route with no cells has none.
+pub fn Route.sections_of_at_most(self, limit: Int) -> List<Section> fails Problem {
+  sections.divide_by_limit(@size(), limit)
+}
+
 // Some of a route's cells, in order. Loop over them with `for`, or collect them with `list()`.
 pub type Cells { cursor: Cursor, left: Int }
   claim @left >= 0

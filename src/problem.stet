@@ -3,6 +3,7 @@ pub type Problem =
   | negative_size
   | too_large
   | no_sections
+  | limit_below_one
   | outside_route
   // This holds the line and the column in a mask's picture, both counted from 1.
   | unknown_character(Int, Int)
@@ -13,6 +14,7 @@ Problem is Shown {
       :negative_size => "a width or a height is negative"
       :too_large => "there are too many cells or sections to number, or the home is too far away"
       :no_sections => "a route has to be cut into at least one section"
+      :limit_below_one => "the limit has to be at least one cell"
       :outside_route => "the section isn't a part of this route"
       :unknown_character(line, column) => "line {line}, column {column} isn't '#', '.' or a space"
     }

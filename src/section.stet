@@ -42,3 +42,12 @@ pub fn divide(total: Int, count: Int) -> List<Section> fails Problem {
 
   sections
 }
+
+// Cuts the steps below `total` evenly, into the fewest sections that have at most `limit` each.
+pub fn divide_by_limit(total: Int, limit: Int) -> List<Section> fails Problem {
+  require total >= 0
+
+  if limit < 1 { fail :limit_below_one }
+  if total == 0 { return [] }
+  divide(total, total.ceil_div(limit))
+}

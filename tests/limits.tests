@@ -1,0 +1,73 @@
+// Sections that are asked for by a limit on their cells.
+import meander { Section }
+
+fn sizes(total: Int, limit: Int) -> List<Int> {
+  meander.rectangle(total, 1).sections_of_at_most(limit).map(section => section.size())
+}
+
+test "a limit that divides the size fills each section" {
+  route = meander.rectangle(4, 4)
+  expect route.sections_of_at_most(4).map(section => (section.start, section.end))
+    == [(0, 4), (4, 8), (8, 12), (12, 16)]
+  expect route.sections_of_at_most(1)
+    == List.filled_by(16, step => Section { start: step, end: step + 1 })
+  expect meander.rectangle(25, 10).sections_of_at_most(125)
+    == [Section { start: 0, end: 125 }, Section { start: 125, end: 250 }]
+}
+
+test "a limit at or above the size gives one section" {
+  expect meander.rectangle(25, 10).sections_of_at_most(each(250, 1000, Int.max_value()))
+    == [Section { start: 0, end: 250 }]
+}
+
+test "the sections are even, and not each filled to the limit" {
+  expect sizes(10, 4) == [4, 3, 3]
+  expect sizes(250, 249) == [125, 125]
+  expect sizes(101, 25) == [21, 20, 20, 20, 20]
+}
+
+test "a route with no cells has no sections" {
+  expect meander.rectangle(0, 5).sections_of_at_most(each(1, 3, Int.max_value())).is_empty()
+}
+
+test "a limit below 1 is refused, even with no cells" {
+  (width, height) = each((0, 5), (4, 4))
+  limit = each(0, -1, Int.min_value())
+  expect meander.rectangle(width, height).sections_of_at_most(limit) fails :limit_below_one
+  expect "{meander.Problem.limit_below_one}" == "the limit has to be at least one cell"
+}
+
+test "a huge rectangle is cut at once" {
+  limit = 100_000_000_000_000_000
+  expect meander.rectangle(1_000_000_000, 1_000_000_000).sections_of_at_most(limit)
+    == List.filled_by(10, index => Section { start: index * limit, end: (index + 1) * limit })
+}
+
+test "the longest route can be cut by a limit without overflow" {
+  most = Int.max_value()
+  expect meander.rectangle(1, most).sections_of_at_most(most) == [Section { start: 0, end: most }]
+  expect sizes(most, each(most - 1, 1 << 62)) == [1 << 62, (1 << 62) - 1]
+}
+
+test "more sections than may be asked for by number are refused" {
+  expect meander.rectangle(1_000_000_000, 1_000_000_000).sections_of_at_most(1) fails :too_large
+  limit = each(1, 127)
+  expect sizes((1 << 56) * limit + 1, limit) fails :too_large
+}
+
+// The model: asks for one more section at a time, until none is too long.
+fn modeled_sections(route: meander.Route, limit: Int) -> List<Section> {
+  if route.size() == 0 { return [] }
+  var count = 1
+  while route.sections(count).any(section => section.size() > limit) { count += 1 }
+  route.sections(count)
+}
+
+test "every small size and limit gives the fewest sections that fit" {
+  for total in 0..=40 {
+    route = meander.rectangle(total, 1)
+    for limit in 1..=42 {
+      expect route.sections_of_at_most(limit) == modeled_sections(route, limit)
+    }
+  }
+}
