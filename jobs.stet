@@ -88,3 +88,9 @@ pub fn Job.sections(self, count: Int) -> List<Section> fails Problem {
 
   sections.divide(@size(), count)
 }
+
+// Cuts the job into as few sections as will do, with at most `limit` cells in each, just as a route
+// is cut. Travel doesn't count, and a section may span several passes.
+pub fn Job.sections_of_at_most(self, limit: Int) -> List<Section> fails Problem {
+  sections.divide_by_limit(@size(), limit)
+}

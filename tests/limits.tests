@@ -1,5 +1,6 @@
 // Sections that are asked for by a limit on their cells.
-import meander { Section }
+import meander { Favor, Mask, Section, Stroke }
+import ./checks { cell, job_of }
 
 fn sizes(total: Int, limit: Int) -> List<Int> {
   meander.rectangle(total, 1).sections_of_at_most(limit).map(section => section.size())
@@ -53,6 +54,38 @@ test "more sections than may be asked for by number are refused" {
   expect meander.rectangle(1_000_000_000, 1_000_000_000).sections_of_at_most(1) fails :too_large
   limit = each(1, 127)
   expect sizes((1 << 56) * limit + 1, limit) fails :too_large
+}
+
+test "a pass is cut by a limit, in its own steps" {
+  route = job_of("##.#\n#..#", cell(9, 2)).passes[0].route
+  sections = route.sections_of_at_most(4)
+  expect sections == [Section { start: 0, end: 4 }, Section { start: 4, end: 8 }]
+  expect route.cells_in(sections[1]).list() == [cell(6, 1), cell(6, 0), cell(7, 0), cell(7, 1)]
+  expect route.strokes_in(sections[1]).list() == [
+    Stroke { from: cell(6, 1), to: cell(6, 0) },
+    Stroke { from: cell(6, 0), to: cell(7, 0) },
+    Stroke { from: cell(7, 0), to: cell(7, 1) },
+  ]
+}
+
+test "a plan's route is cut by a limit, in its own steps" {
+  plan = meander.plan(Mask.parse("##.#\n#..#"), each(Favor.all))
+  expect plan.routes[0].sections_of_at_most(6)
+    == [Section { start: 0, end: 6 }, Section { start: 6, end: 12 }]
+  expect plan.routes[1].sections_of_at_most(6)
+    == [Section { start: 0, end: 4 }, Section { start: 4, end: 8 }]
+}
+
+test "a job is cut evenly, straight through its passes" {
+  job = job_of("##.#\n#..#", cell(9, 2))
+  expect job.sections_of_at_most(each(7, 8, 9)).map(section => section.size()) == [7, 7, 6]
+  expect job.sections_of_at_most(each(20, 21)) == [Section { start: 0, end: 20 }]
+}
+
+test "a job with no cells has no sections, but still refuses a limit below 1" {
+  job = job_of(each("", ".."), cell(0, 0))
+  expect job.sections_of_at_most(3).is_empty()
+  expect job.sections_of_at_most(each(0, -1)) fails :limit_below_one
 }
 
 // The model: asks for one more section at a time, until none is too long.

@@ -64,6 +64,13 @@ test "each section's moves start from home" {
   ]
 }
 
+test "one fill of ink may span several passes" {
+  home = cell(9, 2)
+  job = job_of("##.#\n#..#", home)
+  expect written(home, job.moves_in(job.sections_of_at_most(7)[1]).list())
+    == "up (7,1); down (7,1); up (3,1); down (1,1), (1,3), (0,3)"
+}
+
 test "an empty run has no moves" {
   step = each(0, 3, 8, 20)
   expect job_of("##.#\n#..#", cell(9, 2)).moves_in(Section { start: step, end: step }).count() == 0
@@ -139,5 +146,21 @@ test "that holds for each section of a random mask" (
     job = meander.job(meander.plan(speckled(side, side, included, seed), favor), home)
     expect job.moves().list() == modeled_moves(job, home, Section { start: 0, end: job.size() })
     for section in job.sections(cuts + 1) { expect_run_is_drawn(job, home, section) }
+  }
+}
+
+type Fill = Int where 1 <= it <= 100
+
+test "a pen never runs dry, and couldn't have done with one fill less" (
+  side: Side,
+  included: Percent,
+  seed: u64,
+  limit: Fill,
+) {
+  for favor in Favor.all {
+    job = meander.job(meander.plan(speckled(side, side, included, seed), favor), cell(0, 0))
+    fills = job.sections_of_at_most(limit).map(section => plotted(job.moves_in(section).list()))
+    expect fills.all(cells => cells.size <= limit) and (fills.size - 1) * limit < job.size()
+    expect fills.join([]) == plotted(job.moves().list())
   }
 }
