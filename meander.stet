@@ -110,6 +110,9 @@ pub fn Route.sections(self, count: Int) -> List<Section> fails Problem {
 // Cuts the route into as few sections as will do, in order, with at most `limit` cells in each.
 // They're as even as those of `sections`, and a route with no cells has none.
 pub fn Route.sections_of_at_most(self, limit: Int) -> List<Section> fails Problem {
+  claim succeeds == (limit >= 1 and @size() <= limit * (1 << 56))
+  claim if succeeds { sections.is_cut_by_limit(result, @size(), limit) }
+
   sections.divide_by_limit(@size(), limit)
 }
 

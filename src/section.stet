@@ -26,7 +26,7 @@ pub fn divide(total: Int, count: Int) -> List<Section> fails Problem {
   claim succeeds == (1 <= count <= 1 << 56)
   claim if succeeds { result.size == count and covers(result, total) }
   claim if succeeds {
-    every section in result { total / count <= section.size() <= total / count + 1 }
+    every section in result { total / count <= section.size() <= total.ceil_div(count) }
   }
 
   if count < 1 { fail :no_sections }
@@ -43,11 +43,34 @@ pub fn divide(total: Int, count: Int) -> List<Section> fails Problem {
   sections
 }
 
+// Whether the sections cover the steps below `total` evenly, each with 1 to `limit` of them, and
+// one section fewer couldn't hold them all.
+pub spec fn is_cut_by_limit(sections: [Section], total: Int, limit: Int) -> Bool {
+  covers(sections, total)
+    and (every section in sections { 1 <= section.size() <= limit })
+    and (every a in sections {
+      every b in sections { a.size() <= b.size() + 1 }
+    })
+    and (sections.size - 1) * limit < total
+}
+
 // Cuts the steps below `total` evenly, into the fewest sections that have at most `limit` each.
 pub fn divide_by_limit(total: Int, limit: Int) -> List<Section> fails Problem {
   require total >= 0
+  claim succeeds == (limit >= 1 and total <= limit * (1 << 56))
+  claim if succeeds { is_cut_by_limit(result, total, limit) }
 
   if limit < 1 { fail :limit_below_one }
   if total == 0 { return [] }
   divide(total, total.ceil_div(limit))
+}
+
+// However the steps are cut, so many sections hold no more than `limit` times their number.
+pub proof fn holds_at_most(sections: [Section], total: Int, limit: Int) {
+  require covers(sections, total), every section in sections { section.size() <= limit }
+  claim total <= sections.size * limit
+
+  if sections.last() is some(last) {
+    holds_at_most(sections[..sections.size - 1], last.start, limit)
+  }
 }
