@@ -115,8 +115,6 @@ pub proof fn steps_follow_the_passes(made: Job, index: Int, step: Int) {
   claim if pass.steps.start <= step < pass.steps.end {
     made.cell_at(step) == pass.route.cell_at(step - pass.steps.start)
   }
-
-  itineraries.leg_is_followed(made.itinerary.value, index, step)
 }
 
 // A pass goes once around the route that it names, in the same direction.

@@ -28,7 +28,6 @@ pub fn strokes_ink_the_section(route: Route, section: Section) -> Bool fails mea
   var strokes = route.strokes_in(section), inked = section.start, pen: Cell? = none
   loop {
     invariant identical(strokes.route, route) and strokes.steps.end == section.end
-    invariant section.start <= inked <= section.end
     invariant if pen is none {
       inked == section.start
     } else {

@@ -123,7 +123,6 @@ proof fn goes_on_or_turns(route: Route, steps: Section, stroke: Stroke, cell: Ce
   if stroke.length() > 0 {
     step_is_found_again(route, reached - 1)
     step_is_found_again(route, reached + 1)
-    prove stroke.leads_to(stroke.length() - 1, route.cell_at(reached - 1))
   }
 }
 
