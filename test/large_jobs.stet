@@ -32,12 +32,27 @@ fn check_moves(job: Job, home: Cell) -> Int {
   count
 }
 
+// Cuts the job by a limit, and checks that the fills draw all of it in order.
+fn check_fills(job: Job, limit: Int) {
+  fills = job.sections_of_at_most(limit)
+  var reached = 0
+  for fill in fills {
+    if fill.start != reached or fill.size() > limit { panic("the fill at step {reached} is wrong") }
+    reached = fill.end
+  }
+
+  if reached != job.size() { panic("the fills ended at step {reached}") }
+  if (fills.size - 1) * limit >= job.size() { panic("fewer fills would do") }
+}
+
 fn try_mask(name: Str, mask: Mask, home: Cell) {
   plan = meander.plan(mask)
   start = Clock.monotonic()
   job = meander.job(plan, home)
   taken = Clock.monotonic() - start
   if job.size() != plan.routes.sum(route => route.size()) { panic("the {name} isn't covered") }
+
+  for limit in [1, 7, 100_000] { check_fills(job, limit) }
 
   moves = check_moves(job, home)
   Console.print("{name}: {taken.ms()} ms for a job of {job.passes.size} passes and {moves} moves")
