@@ -53,6 +53,11 @@ fn main() {
 
     Console.print(line)
   }
+
+  // Or one plotter draws it all, with a pen that holds ink for 7 cells.
+  for section in job.sections_of_at_most(7) {
+    Console.print("fill: {section.size()} cells in {job.moves_in(section).count()} moves")
+  }
 }
 ```
 
@@ -67,6 +72,9 @@ route: 0,0 1,0 2,0 3,0 3,1 2,1 1,1 1,2 1,3 0,3 0,2 0,1
 route: 6,0 7,0 7,1 7,2 7,3 6,3 6,2 6,1
 plotter: up 7,2 down 7,3 down 6,3 down 6,0 down 7,0 down 7,1 up 3,1 down 2,1
 plotter: up 1,1 down 1,3 down 0,3 down 0,0 down 3,0
+fill: 7 cells in 5 moves
+fill: 7 cells in 6 moves
+fill: 6 cells in 3 moves
 ```
 
 demo/main.stet draws some routes in the terminal. Build and run it with
@@ -82,18 +90,25 @@ demo/main.stet draws some routes in the terminal. Build and run it with
 | `route.size()` | How many cells it visits |
 | `route.cell_at(step)`, `route.step_at(cell)` | The one from the other, or none if it isn't on the route |
 | `route.sections(count)` | That many runs of steps, whose lengths differ by at most one |
+| `route.sections_of_at_most(limit)` | As few such runs as will do, with at most `limit` cells in each |
 | `route.cells()`, `route.cells_in(section)` | The cells in order, for a `for` loop or `.list()` |
 | `route.strokes()`, `route.strokes_in(section)` | The same cells as straight lines, one at a time. Each `Stroke` has a `from` and a `to` |
 | `job(plan, home)` | A `Job`, whose `passes` draw each of the plan's routes, the nearest first |
 | `pass.route_index`, `pass.route`, `pass.steps` | Which of the plan's routes a `Pass` draws, a `Route` around it from where the pen enters, and which of the job's steps it takes |
-| `job.size()`, `job.cell_at(step)`, `job.step_at(cell)`, `job.sections(count)` | The same as for a route, counting straight through the passes |
+| `job.size()`, `job.cell_at(step)`, `job.step_at(cell)`, `job.sections(count)`, `job.sections_of_at_most(limit)` | The same as for a route, counting straight through the passes |
 | `job.moves()`, `job.moves_in(section)` | What the pen does, starting from home, one at a time. Each `Move` has a `from`, a `to` and a `kind`, which is `:travel` or `:stroke` |
 
 The top left cell is (0, 0), y counts down, and steps count from 0. With `:turns`, a route turns at
 about every other cell and stays close to where it just was. With `:straight_runs`, it has long lines
 and few turns, though not always the fewest possible. A call fails with a `Problem` if a size is
-negative or too large, a picture has some other character, `count` is below 1, a section lies
-outside the route or job, or a home has a coordinate beyond a billion either way.
+negative or too large, a picture has some other character, `count` or `limit` is below 1, there
+would be more than 2^56 sections, a section lies outside the route or job, or a home has a coordinate
+beyond a billion either way.
+
+If you know how many cells one fill of ink will draw, give that to `sections_of_at_most`. Travel uses no
+ink, so only cells count, and a section may span several passes. The sections are still even, so 10 cells
+with a limit of 4 give 4, 3 and 3. A route or a job with no cells gives none. Either way of asking takes
+time for each section and not for each cell, and each section takes 16 bytes.
 
 Each pass starts at the undrawn cell that's nearest to the pen, as the crow flies, and goes once around
 that route's loop. A tie goes to the smaller y, then the smaller x. A pass, or a section's piece of one,
@@ -131,6 +146,9 @@ These hold for every size and both favors.
   `locate` agrees with the routes.
 - `cells` and `cells_in` give the same cells as `cell_at`, in order, and then end.
 - Sections cover the route or job in order, with no gap or overlap, and their lengths differ by at most one.
+- When you ask by a limit, no section is empty or has more cells than the limit, and no other way of
+  cutting the route or job that keeps to the limit has fewer sections. Only a limit that's below 1, or that
+  would take more than 2^56 sections, is refused.
 - A job draws each cell of the mask exactly once, and no other cell. Its lookups agree both ways, and
   its steps go straight through its passes. Only a home that's too far away is refused.
 - Each pass starts at the undrawn cell that's nearest to the pen, with ties settled as said above. It
@@ -148,8 +166,8 @@ Here is where those proofs stop.
   something or uses a port, such as one that draws random numbers, is only tested.
 - `plan` recurses, and isn't proved to fit on the stack. Each level takes over a quarter off a side
   of the mask, so it goes fewer than 70 levels deep.
-- `Mask.new`, `Mask.parse`, `rectangle` and `sections` aren't proved to finish without a panic. What's
-  said of them is about the calls that return or fail.
+- `Mask.new`, `Mask.parse`, `rectangle`, `sections` and `sections_of_at_most` aren't proved to finish
+  without a panic. What's said of them is about the calls that return or fail.
 - They assume that memory doesn't run out, and take the claims of Stet's own libraries as given, such
   as those on `graph.UnionFind` and on splitting a text into lines.
 
@@ -166,5 +184,5 @@ Here is where those proofs stop.
   they go clockwise. A mask's routes are compared with a flood fill, on every mask of four by three
   blocks and on larger ones.
 - Making a job takes seconds, even of half a million parts or of a huge one among specks, and a huge
-  rectangle's first strokes come at once.
+  rectangle's first strokes, or a few sections of it, come at once.
 - The longer sections come first, and a refusal names the right `Problem`.
