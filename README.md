@@ -155,21 +155,23 @@ These hold for every size and both favors.
   goes once around the route that it names, in the same direction.
 - Following the strokes of any section of a route gives just its cells, in order. Each stroke ends only
   at a turn or at the last cell, and the next begins there.
-- The same goes for the moves of any section of a job. Each starts where the one before ended, and the
-  first at home. There's one travel for each pass or piece of one, and no stroke leaves its pass.
+- Following the moves of any section of a job draws just its cells, in order. The first move starts at
+  home, and each of the others where the one before ended. There's one travel for each pass or piece of
+  one. A stroke never leaves its pass, and ends only at a turn or at the last cell of that pass or piece.
 - `cell_at`, `step_at`, `locate`, `job`, and going through cells, strokes or moves, always finish and
   never panic. They don't overflow, read out of range or recurse.
 - `plan` always finishes, and doesn't overflow or read out of range.
 
 Here is where those proofs stop.
+- All of them assume that memory doesn't run out. A mask or a list of sections can be within the size
+  limits and still not fit. Then your program stops, with no `Problem` to catch.
 - `Mask.new` is proved for a function whose answer depends only on the block. One that changes
   something or uses a port, such as one that draws random numbers, is only tested.
-- `plan` recurses, and isn't proved to fit on the stack. Each level takes over a quarter off a side
-  of the mask, so it goes fewer than 70 levels deep.
+- `plan` recurses, and isn't proved to fit on the stack, though it goes fewer than 70 levels deep.
 - `Mask.new`, `Mask.parse`, `rectangle`, `sections` and `sections_of_at_most` aren't proved to finish
-  without a panic. What's said of them is about the calls that return or fail.
-- They assume that memory doesn't run out, and take the claims of Stet's own libraries as given, such
-  as those on `graph.UnionFind` and on splitting a text into lines.
+  without a panic. When they do give an answer or a refusal, it's as said above.
+- The proofs take the claims of Stet's own libraries as given, such as those on `graph.UnionFind` and
+  on splitting a text into lines.
 
 ## What's only tested
 - Routes stay as close as is said above. That's measured from every step of every route, over every
