@@ -8,7 +8,7 @@
   separate model. The parts, their order and direction, each pass, each section and each move all
   agreed, and rule 7 held.
 - Rule 6 in rectangles: every step of those up to 70 on the shorter side and three times as long, and
-  samples from 288,000 with sides of up to 160 million. The worst was 2.83√n.
+  samples from 288,000 with sides of up to about 200 million. The worst was 2.83√n.
 - Rule 6 in masks: combs, mazes, rings and grids gave at most 4.2√n, and so did the solid part of a
   square with a thin tail. A search of 89,000 tangles of bars found none worse than the known one.
 - The largest and thinnest rectangles with limits from the smallest Int to the largest, empty and
