@@ -79,12 +79,40 @@ release_calls "A program with every call" <<END
 $table
 END
 
-release_calls "Counting strokes" <<END
-$route.strokes().count() => 13
+# Which claims a release proves depends on what the program calls. So a call may fail alone, even
+# though it passes among the others.
+while read -r call; do
+  release_calls "A program with just $call" <<END
+$call
+END
+done <<END
+$table
 END
 
-release_calls "Counting moves" <<END
-$job.moves().count() => 4
+# A program's own claims bring in more of the package's.
+cat > src/main.stet <<'END'
+import local/meander { Cell, Job, Mask, Route }
+
+fn first_cell(route: Route) -> Cell? {
+  claim result == route.cell_at(0)
+
+  var strokes = route.strokes()
+  strokes.next()?.from
+}
+
+fn first_pen(job: Job) -> Cell? {
+  claim if result is some(pen) { pen == job.home() }
+
+  var moves = job.moves()
+  moves.next()?.from
+}
+
+fn main() {
+  home = Cell { x: 0, y: 0 }
+  job = meander.job(meander.plan(Mask.parse("#")), home)
+  Console.print("{first_cell(meander.rectangle(4, 4)) == home and first_pen(job) == home}")
+}
 END
+release "A program with claims of its own" true
 
 exit $status
