@@ -24,6 +24,7 @@ None.
     smaller y, then the smaller x.
 13. When I ask for sections by a limit, none has more cells than my limit.
 14. I never refill more often than I have to: no smaller number of sections would keep to my limit.
+15. A program that uses the package as README.md describes can be released, whichever calls it makes.
 
 ## Other rules that a user would notice
 - Only masks have a favor. For straight runs in a rectangle with even sides, use a full mask.

@@ -188,3 +188,5 @@ Here is where those proofs stop.
 - Making a job takes seconds, even of half a million parts or of a huge one among specks, and a huge
   rectangle's first strokes, or a few sections of it, come at once.
 - The longer sections come first, and a refusal names the right `Problem`.
+- A program that uses the package can be released. That's tried from a separate project, with the example
+  above, with each call in the table alone, and with all of them together.

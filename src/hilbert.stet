@@ -90,7 +90,9 @@ fn even_half(n: Int) -> Int { n / 2 + n / 2 % 2 }
 
 // Follows the cuts down to the line that holds a step. The lookups loop rather than recurse, so
 // that they can't run out of stack.
-fn Piece.cell_at(self, step: Int) -> Cell {
+//
+// Without `inline`, a program that walks a rectangle and never looks up a step can't be released.
+inline fn Piece.cell_at(self, step: Int) -> Cell {
   proved require @is_sound() and 0 <= step < @length * @breadth
   claim never panics
   claim terminates

@@ -11,8 +11,12 @@ fn Direction.reversed(self) -> Direction { Direction { x: -@x, y: -@y } }
 type Piece { entry: Cell, along: Direction, across: Direction, length: Int, breadth: Int }
 
 // Where a point of the piece's own coordinates lies in the rectangle.
+//
+// A user's release has to work out that a lookup returns, without the `never panics` claims. It can
+// only do that if this and the parts below each require enough not to overflow.
 fn Piece.at(self, x: Int, y: Int) -> Cell {
-  claim if @is_sound() { result.x == @x_at(x, y) and result.y == @y_at(x, y) }
+  proved require @is_sound() and 0 <= x < @length and 0 <= y < @breadth
+  claim result.x == @x_at(x, y) and result.y == @y_at(x, y)
 
   Cell { x: @entry.x + x * @along.x + y * @across.x, y: @entry.y + x * @along.y + y * @across.y }
 }
@@ -24,6 +28,8 @@ fn Piece.transposed(self) -> Piece {
 fn Piece.first_half(self, first: Int) -> Piece { Piece { ..self, length: first } }
 
 fn Piece.second_half(self, first: Int) -> Piece {
+  proved require @is_sound() and 0 <= first < @length
+
   Piece { ..self, entry: @at(first, 0), length: @length - first }
 }
 
@@ -32,10 +38,14 @@ fn Piece.first_leg(self, reach: Int, thickness: Int) -> Piece {
 }
 
 fn Piece.span(self, reach: Int) -> Piece {
+  proved require @is_sound() and 0 <= reach < @breadth
+
   Piece { ..self, entry: @at(0, reach), breadth: @breadth - reach }
 }
 
 fn Piece.last_leg(self, reach: Int, thickness: Int) -> Piece {
+  proved require @is_sound() and 0 < reach <= @breadth and 0 <= thickness < @length
+
   Piece {
     entry: @at(@length - 1, reach - 1),
     along: @across.reversed(),
