@@ -96,7 +96,7 @@ pub fn Route.step_at(self, cell: Cell) -> Int? {
 // Cuts the route into `count` sections, in order. If its cells don't divide evenly, the first
 // sections are one cell longer, and if there are too few of them, the last sections are empty.
 pub fn Route.sections(self, count: Int) -> List<Section> fails Problem {
-  claim succeeds == (1 <= count <= 1 << 56)
+  claim succeeds == (1 <= count <= 100_000_000)
   claim if succeeds { result.size == count and sections.covers(result, @size()) }
   claim if succeeds {
     every a in result {
@@ -110,7 +110,7 @@ pub fn Route.sections(self, count: Int) -> List<Section> fails Problem {
 // Cuts the route into as few sections as will do, in order, with at most `limit` cells in each.
 // They're as even as those of `sections`, and a route with no cells has none.
 pub fn Route.sections_of_at_most(self, limit: Int) -> List<Section> fails Problem {
-  claim succeeds == (limit >= 1 and @size() <= limit * (1 << 56))
+  claim succeeds == (limit >= 1 and @size() <= limit * 100_000_000)
   claim if succeeds { sections.is_cut_by_limit(result, @size(), limit) }
 
   sections.divide_by_limit(@size(), limit)

@@ -23,7 +23,7 @@ pub spec fn covers(sections: [Section], total: Int) -> Bool {
 // left over.
 pub fn divide(total: Int, count: Int) -> List<Section> fails Problem {
   require total >= 0
-  claim succeeds == (1 <= count <= 1 << 56)
+  claim succeeds == (1 <= count <= 100_000_000)
   claim if succeeds { result.size == count and covers(result, total) }
   claim if succeeds {
     every section in result { total / count <= section.size() <= total.ceil_div(count) }
@@ -57,7 +57,7 @@ pub spec fn is_cut_by_limit(sections: [Section], total: Int, limit: Int) -> Bool
 // Cuts the steps below `total` evenly, into the fewest sections that have at most `limit` each.
 pub fn divide_by_limit(total: Int, limit: Int) -> List<Section> fails Problem {
   require total >= 0
-  claim succeeds == (limit >= 1 and total <= limit * (1 << 56))
+  claim succeeds == (limit >= 1 and total <= limit * 100_000_000)
   claim if succeeds { is_cut_by_limit(result, total, limit) }
 
   if limit < 1 { fail :limit_below_one }
