@@ -1,7 +1,9 @@
 # Notes
 
 ## Open questions about the spec
-None.
+- **Is it right that too many sections fail with `:too_many_sections`, and not `:too_large`?** They're to
+  be refused "as too large", with a message of their own, while other refusals stay as they are. A case
+  has just one message, so they have a case of their own. A `catch :too_large` doesn't catch it.
 
 ## Rules that must always hold
 1. Every included cell is visited exactly once, and no other cell is visited.
@@ -25,6 +27,8 @@ None.
 13. When I ask for sections by a limit, none has more cells than my limit.
 14. I never refill more often than I have to: no smaller number of sections would keep to my limit.
 15. A program that uses the package as README.md describes can be released, whichever calls it makes.
+16. I get a refusal that I can catch for any request of more than 100,000,000 sections, by number or by
+    a limit.
 
 ## Other rules that a user would notice
 - Only masks have a favor. For straight runs in a rectangle with even sides, use a full mask.
@@ -39,7 +43,6 @@ None.
 - The longer sections come first. If I ask for more sections than there are cells, the last ones are empty.
 - Rule 5 holds for sections by a limit too, so 10 cells with a limit of 4 give 4, 3 and 3, and not 4, 4 and 2.
 - By a limit, a route or a job with no cells has no sections. A limit below 1 is refused even then.
-- There may be at most 2^56 sections, by number or by a limit. More are refused as too large.
 - `Mask.new` asks about each block once, in reading order.
 - In a mask's picture, the blocks past the end of a short line are left out.
 - A home with a coordinate beyond a billion either way is refused as too large.

@@ -102,13 +102,14 @@ The top left cell is (0, 0), y counts down, and steps count from 0. With `:turns
 about every other cell and stays close to where it just was. With `:straight_runs`, it has long lines
 and few turns, though not always the fewest possible. A call fails with a `Problem` if a size is
 negative or too large, a picture has some other character, `count` or `limit` is below 1, there
-would be more than 2^56 sections, a section lies outside the route or job, or a home has a coordinate
-beyond a billion either way.
+would be more than 100,000,000 sections (that one is `:too_many_sections`), a section lies outside the
+route or job, or a home has a coordinate beyond a billion either way.
 
 If you know how many cells one fill of ink will draw, give that to `sections_of_at_most`. Travel uses no
 ink, so only cells count, and a section may span several passes. The sections are still even, so 10 cells
 with a limit of 4 give 4, 3 and 3. A route or a job with no cells gives none. Either way of asking takes
-time for each section and not for each cell, and each section takes 16 bytes.
+time for each section and not for each cell, and each section takes 16 bytes, so the most that you may
+ask for take 1.6 GB.
 
 Each pass starts at the undrawn cell that's nearest to the pen, as the crow flies, and goes once around
 that route's loop. A tie goes to the smaller y, then the smaller x. A pass, or a section's piece of one,
@@ -148,7 +149,8 @@ These hold for every size and both favors.
 - Sections cover the route or job in order, with no gap or overlap, and their lengths differ by at most one.
 - When you ask by a limit, no section is empty or has more cells than the limit, and no other way of
   cutting the route or job that keeps to the limit has fewer sections. Only a limit that's below 1, or that
-  would take more than 2^56 sections, is refused.
+  would take more than 100,000,000 sections, is refused.
+- When you ask by number, you get that many, and just a count below 1 or above 100,000,000 is refused.
 - A job draws each cell of the mask exactly once, and no other cell. Its lookups agree both ways, and
   its steps go straight through its passes. Only a home that's too far away is refused.
 - Each pass starts at the undrawn cell that's nearest to the pen, with ties settled as said above. It

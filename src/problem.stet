@@ -1,7 +1,11 @@
+// A list of this many takes 1.6 GB.
+pub const max_sections = 100_000_000
+
 // Why a call was refused.
 pub type Problem =
   | negative_size
   | too_large
+  | too_many_sections
   | no_sections
   | limit_below_one
   | outside_route
@@ -13,6 +17,8 @@ Problem is Shown {
     match self {
       :negative_size => "a width or a height is negative"
       :too_large => "there are too many cells or sections to number, or the home is too far away"
+      :too_many_sections =>
+        "too many sections: a request for more than {max_sections.with_commas()} is too large"
       :no_sections => "a route has to be cut into at least one section"
       :limit_below_one => "the limit has to be at least one cell"
       :outside_route => "the section isn't a part of this route"

@@ -1,4 +1,4 @@
-import ./problem { Problem }
+import ./problem { Problem, max_sections }
 
 // The steps of a route or a job from `start` up to, but not including, `end`.
 pub data Section { start: Int, end: Int }
@@ -30,7 +30,7 @@ pub fn divide(total: Int, count: Int) -> List<Section> fails Problem {
   }
 
   if count < 1 { fail :no_sections }
-  if Size.of(count) is none { fail :too_large }
+  if count > max_sections { fail :too_many_sections }
   var sections = List<Section>(), start = 0
   for index in 0..count {
     invariant start == index * (total / count) + min(index, total % count)

@@ -65,6 +65,14 @@ fn try_rectangle(width: Int, height: Int) {
   check_closeness(name, route, 3, min(width, height).pow(2))
 }
 
+fn try_most_sections() {
+  (route, limit) = (meander.rectangle(1_000_000_000, 1_000_000_000), 10_000_000_000)
+  sections = route.sections_of_at_most(limit)
+  if sections.size != 100_000_000 or sections.any(section => section.size() != limit) {
+    panic("the most sections that are allowed came out wrong")
+  }
+}
+
 fn try_mask(name: Str, mask: Mask, parts: Int?) {
   var cells = 0
   for row in 0..mask.rows {
@@ -91,6 +99,7 @@ fn main() {
 
   try_rectangle(side + 1, side)
   try_rectangle(2, side * side / 2 + 1)
+  try_most_sections()
 
   blocks = side / 2
   var rng = random.new(1)

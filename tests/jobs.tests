@@ -91,7 +91,7 @@ test "a job is cut into sections as a route is" {
   }
 
   expect job.sections(each(0, -1)) fails :no_sections
-  expect job.sections(Int.max_value()) fails :too_large
+  expect job.sections(Int.max_value()) fails :too_many_sections
 }
 
 test "a mask with no blocks has no passes" {

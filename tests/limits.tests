@@ -51,9 +51,10 @@ test "the longest route can be cut by a limit without overflow" {
 }
 
 test "more sections than may be asked for by number are refused" {
-  expect meander.rectangle(1_000_000_000, 1_000_000_000).sections_of_at_most(1) fails :too_large
+  square = meander.rectangle(1_000_000_000, 1_000_000_000)
+  expect square.sections_of_at_most(1) fails :too_many_sections
   limit = each(1, 127)
-  expect sizes((1 << 56) * limit + 1, limit) fails :too_large
+  expect sizes(each(100_000_000, 1 << 56) * limit + 1, limit) fails :too_many_sections
 }
 
 test "a pass is cut by a limit, in its own steps" {

@@ -37,7 +37,7 @@ test "the longest route can be cut without overflow" {
 test "impossible counts are refused" {
   route = meander.rectangle(4, 4)
   expect route.sections(each(0, -1, Int.min_value())) fails :no_sections
-  expect route.sections(Int.max_value()) fails :too_large
+  expect route.sections(Int.max_value()) fails :too_many_sections
 }
 
 test "a walk can start and end at any step of a rectangle" {
