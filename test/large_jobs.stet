@@ -82,6 +82,17 @@ fn try_deadline(favor: Favor) {
   }
 }
 
+// However long a mask is, it has no work in it if its other side is 0.
+fn try_no_blocks(favor: Favor) {
+  start = Clock.monotonic()
+  for (columns, rows) in [(1 << 32, 0), (0, 1 << 32)] {
+    job = meander.job(meander.plan(Mask.new(columns, rows, (_, _) => true), favor), origin)
+    if job.moves().count() != 0 { panic("a mask with no blocks has moves") }
+  }
+
+  if Clock.monotonic() - start >= 500ms { panic("a mask with no blocks is too slow") }
+}
+
 fn main() {
   side = if Env.args() is [given] {
     given.to_int() else panic("the side isn't a number")
@@ -89,7 +100,10 @@ fn main() {
     1000
   }
 
-  for favor in Favor.all { try_deadline(favor) }
+  for favor in Favor.all {
+    try_deadline(favor)
+    try_no_blocks(favor)
+  }
 
   var rng = random.new(1)
   try_mask("chessboard", chessboard(side), far_away)
