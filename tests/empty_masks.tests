@@ -16,6 +16,14 @@ test "the longest masks with no blocks are planned and made into jobs at once" {
   expect_nothing_to_draw(columns, rows)
 }
 
+type Side = Int where 0 <= it <= 1 << 32
+
+// A test's steps are limited, so this fails if any stage goes along the side that isn't 0.
+test "a mask with no blocks takes no work, whatever its other side" (side: Side) {
+  (columns, rows) = each((side, 0), (0, side))
+  expect_nothing_to_draw(columns, rows)
+}
+
 test "a mask that's just over the limit is refused, even with no blocks" {
   (columns, rows) = each(((1 << 32) + 1, 0), (0, (1 << 32) + 1), (65_537, 65_536))
   expect Mask.new(columns, rows, (_, _) => true) fails :too_large
