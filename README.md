@@ -127,7 +127,7 @@ time, which was about 150 ns among 100 million cells, and going through them in 
 each. A mask's routes are stored, in about 16 bytes for each cell of its grid, and a lookup on one takes
 constant time, though `locate` does a binary search among the routes. Planning a full mask of 100
 million cells took 4 s for turns and 11 s for straight runs, and a speckled one took 7 s and 22 s. A
-mask's grid may have up to 2^32 blocks.
+mask's grid may have up to 2^32 blocks. One with no rows or no columns is planned at once.
 
 A job shares its plan's tables, and needs another byte for each cell of the grid while it's being made.
 That took 0.2 s for a chessboard of half a million parts, and 1 to 2 s for 100 million cells, whether
@@ -188,7 +188,8 @@ Here is where those proofs stop.
   they go clockwise. A mask's routes are compared with a flood fill, on every mask of four by three
   blocks and on larger ones.
 - Making a job takes seconds, even of half a million parts or of a huge one among specks, and a huge
-  rectangle's first strokes, or a few sections of it, come at once.
+  rectangle's first strokes, or a few sections of it, come at once. So do the plan and the job of a mask
+  with no rows or no columns.
 - The longer sections come first, and a refusal names the right `Problem`.
 - A program that uses the package can be released. That's tried from a separate project, with the example
   above, with each call in the table alone, and with all of them together.

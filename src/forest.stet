@@ -171,6 +171,9 @@ pub fn Forest.join_pairs(edit self, allowed_elbows: Int) {
   claim @mask == old @mask
   claim if allowed_elbows >= most_new_elbows { @is_grown() }
 
+  // There may be billions of rows, even if they have no blocks.
+  if @mask.columns == 0 { return }
+
   for row in 0..@mask.rows {
     invariant if allowed_elbows >= most_new_elbows { @layout().is_grown_before(0, row) }
 

@@ -39,6 +39,9 @@ fn lay_strips(edit forest: Forest, preferred: Axis) {
 fn lay_strips_along(edit forest: Forest, axis: Axis, shortest: Int) {
   claim forest.mask == old forest.mask
 
+  // There may be billions of lines, even if they have no blocks.
+  if forest.extent(axis) < shortest { return }
+
   for line in 0..forest.extent(axis.other()) {
     var rest = Span { start: 0, end: forest.extent(axis) }
     while rest.size() >= shortest {
