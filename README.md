@@ -124,14 +124,27 @@ shapes may miss a little.
 
 A rectangle's route isn't stored, so it may have up to 2^63 - 1 cells. A lookup takes logarithmic
 time, which was about 150 ns among 100 million cells, and going through them in order took about 10 ns
-each. A mask's routes are stored, in about 16 bytes for each cell of its grid, and a lookup on one takes
-constant time, though `locate` does a binary search among the routes. Planning a full mask of 100
-million cells took 4 s for turns and 11 s for straight runs, and a speckled one took 7 s and 22 s. A
-mask's grid may have up to 2^32 blocks. One with no rows or no columns is planned at once.
+each. A mask's routes are stored, and a lookup on one takes constant time, though `locate` does a binary
+search among the routes. Planning a full mask of 100 million cells took 4 s for turns and 11 s for
+straight runs, and a speckled one took 7 s and 22 s. A mask's grid may have up to 2^32 blocks. One with
+no rows or no columns is planned at once.
 
-A job shares its plan's tables, and needs another byte for each cell of the grid while it's being made.
-That took 0.2 s for a chessboard of half a million parts, and 1 to 2 s for 100 million cells, whether
-they were full or had that many specks. Its lookups do a binary search.
+Making a job took 0.2 s for a chessboard of half a million parts, and 1 to 2 s for 100 million cells,
+whether they were full or had that many specks. Its lookups do a binary search.
+
+To choose a machine, add up these costs. They give the peak, with either favor. A block is four cells,
+and a job shares its plan's tables.
+
+| Bytes for each | A plan, with its mask | A job, on top of its plan |
+|-|-|-|
+| Cell of the grid, included or not | 10 | 1 |
+| Included cell | 8 more | |
+| Connected part | 40 | 110 |
+
+A chessboard of 2,000 by 2,000 blocks has a grid of 16 million cells, 8 million of them included, and
+2 million parts. That comes to 304 MB for the plan, and 540 MB with its job. The measured peaks were
+about 300 MB and 540 MB. Full, striped, speckled and nearly empty masks were within a quarter of their
+sums too.
 
 ## What's proved
 These hold for every size and both favors.
