@@ -12,9 +12,10 @@
 4. Each connected part of a mask gets one route of its own, which ends beside its start.
 5. Sections cover the whole route or job, in order, and none is more than a cell longer than another.
 6. A route stays close to where it just was, unless I asked for straight runs. In n steps it gets at
-   most 3√n cells away in a rectangle, as the crow flies. In a mask the aim is 6√n, which contrived
-   shapes may miss a little. That's for every n up to w², where w is the shape's narrowest width in
-   cells: a rectangle's shorter side, or the widest round or square brush that could paint the mask.
+   most 3√n cells away in a rectangle, as the crow flies. In a mask, 6√n is an aim and no guarantee:
+   contrived shapes can miss it, and the worst found is 6.76√n. That's for every n up to w², where w is
+   the shape's narrowest width in cells: a rectangle's shorter side, or the widest round or square brush
+   that could paint the mask.
 7. Asking for straight runs never gives a plan's route more turns than asking for turns. A job's pass
    may have up to two more.
 8. A mask has just the blocks that I described.

@@ -119,8 +119,8 @@ and a lone cell is a dot, from itself to itself. There's no travel back at the e
 Staying close means that n steps lead at most 3√n cells away in a rectangle, and 6√n in a mask, as the
 crow flies. That's for every n up to w², where w is the shape's narrowest width in cells: a
 rectangle's shorter side, or the widest round or square brush that could paint the mask. Along a
-narrow corridor, any route has to go further. The figure for masks is an aim, which contrived
-shapes may miss a little.
+narrow corridor, any route has to go further. The figure for masks is an aim and no guarantee.
+Contrived shapes can miss it, and the worst found is 6.76√n.
 
 A rectangle's route isn't stored, so it may have up to 2^63 - 1 cells. A lookup takes logarithmic
 time, which was about 150 ns among 100 million cells, and going through them in order took about 10 ns
@@ -192,8 +192,8 @@ Here is where those proofs stop.
 - Routes stay as close as is said above. That's measured from every step of every route, over every
   number of steps, in small rectangles, in masks that are painted at random and along arms at every
   offset. Passes are measured in the random masks. Shapes of millions of cells are measured over each power of two. The trees of a mask are
-  grown by a heuristic, and some masks do worse. The worst that a search found was 6.44√n, in a tangle
-  of 13 bars.
+  grown by a heuristic, and some masks do worse. The worst that a search found was 6.76√n, in a tangle
+  of 13 bars where 33,856 steps lead 1,243 cells away.
 - A square whose side is a power of two gets Hilbert's own curve.
 - Favoring straight runs gives few turns, and a plan's route never has more than when it favors turns.
   A pass may have up to two more, depending on where the pen enters.

@@ -1,7 +1,7 @@
 // Routes stay as close to where they just were as NOTES.md says, from every step and over every
 // number of steps.
 import meander { Mask, Route }
-import ./checks { turns }
+import ./checks { cell, turns }
 import ./shapes { Bar, Outline, barred, dabbed, outlined, painted, stroked }
 
 // Finds a step, and a number of steps n up to `most`, in which the route gets further away than the
@@ -144,8 +144,8 @@ test "tangles of bars stay close" {
   expect_close(barred(bars), brush)
 }
 
-// This is the worst mask known. It misses the rule, as NOTES.md says, and it mustn't get worse.
-test "the worst tangle strays less than 6.5 √n cells" {
+// This mask misses the aim, as NOTES.md says that one can, and it mustn't get worse.
+test "a contrived tangle strays less than 6.5 √n cells" {
   set_time_limit(120s)
   tangle = barred([
     (24, 49, 67, 24),
@@ -164,6 +164,33 @@ test "the worst tangle strays less than 6.5 √n cells" {
   ])
 
   for route in meander.plan(tangle).routes { expect first_stray(route, 42, 48 * 48) is none }
+}
+
+// README.md and NOTES.md give this figure, so change them if it changes.
+test "the worst tangle found strays 6.76 √n cells" {
+  tangle = barred([
+    (180, 196, 183, 97),
+    (203, 291, 118, 129),
+    (348, 1, 104, 228),
+    (228, 0, 96, 126),
+    (340, 287, 96, 527),
+    (63, 192, 284, 104),
+    (396, 96, 117, 147),
+    (333, 530, 111, 98),
+    (159, 100, 164, 151),
+    (332, 48, 112, 144),
+    (315, 501, 110, 97),
+    (240, 0, 156, 98),
+    (0, 167, 247, 118),
+  ])
+
+  route = meander.plan(tangle).routes[0]
+  (from, to, steps) = (cell(874, 1250), cell(598, 38), 33_856)
+  start = route.step_at(from) else panic("the cell is in the tangle")
+  expect route.cell_at(start + steps) == to
+
+  distance = F64((to.x - from.x).pow(2) + (to.y - from.y).pow(2)).sqrt()
+  expect (distance / F64(steps).sqrt()).to_fixed(2) == "6.76"
 }
 
 // These are held to a tighter limit, so that a change which makes routes a little worse shows too.
