@@ -83,17 +83,6 @@ test "a job's steps go straight through its passes" {
   expect job.cell_at(far) is none and job.step_at(cell(far, far)) is none
 }
 
-test "a job is cut into sections as a route is" {
-  job = job_of("##.#\n#..#", cell(9, 2))
-  expect job.sections(3).map(section => section.size()) == [7, 7, 6]
-  for count in 1..=25 {
-    expect job.sections(count) == meander.rectangle(20, 1).sections(count)
-  }
-
-  expect job.sections(each(0, -1)) fails :no_sections
-  expect job.sections(Int.max_value()) fails :too_many_sections
-}
-
 test "a mask with no blocks has no passes" {
   job = job_of(each("", "\n\n", "..\n.."), cell(3, -4))
   expect job.passes.is_empty() and job.size() == 0

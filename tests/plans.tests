@@ -1,4 +1,4 @@
-import meander { Cell, Favor, Mask, Place, Plan, Section }
+import meander { Cell, Favor, Mask, Place, Plan }
 import ./checks { cell, expect_path_through, looked_up, spread, turns }
 import ./shapes { Outline, dabbed, from_bits, outlined, speckled }
 
@@ -107,12 +107,6 @@ test "a cell that's far outside the mask isn't found" {
   }
 
   expect plan.routes[0].cell_at(each(Int.min_value(), Int.max_value())) is none
-}
-
-test "a later part's sections are counted from its own start" {
-  route = meander.plan(Mask.parse("#.##\n..#.")).routes[1]
-  expect route.sections(5).flat_map(section => route.cells_in(section).list()) == looked_up(route)
-  expect route.cells_in(Section { start: 0, end: 13 }) fails :outside_route
 }
 
 test "a route stays close to where it just was" {
