@@ -57,18 +57,6 @@ pub fn inked(strokes: [Stroke]) -> List<Cell> {
   cells
 }
 
-// The square of the furthest that the route gets in so many steps, divided by their number. That
-// stays small on a compact route, and equals the number of steps on a straight run.
-pub fn spread(cells: [Cell], steps: Int) -> Int {
-  var furthest = 0
-  for from in 0..cells.size - steps {
-    (a, b) = (cells[from], cells[from + steps])
-    furthest = max(furthest, (a.x - b.x).pow(2) + (a.y - b.y).pow(2))
-  }
-
-  furthest.ceil_div(steps)
-}
-
 pub fn turns(route: Route) -> Int {
   cells = route.cells().list()
   var count = 0

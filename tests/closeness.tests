@@ -1,5 +1,6 @@
-// Routes stay as close to where they just were as NOTES.md says, from every step and over every
-// number of steps.
+// Routes stay as close to where they just were as rule 6 in NOTES.md says, from every step and over
+// every number of steps. `first_stray` is the one measure. Its limit is a square, so 9 stands for
+// 3 √n and 36 for 6 √n.
 import meander { Mask, Route }
 import ./checks { cell, turns }
 import ./shapes { Bar, Outline, barred, dabbed, outlined, painted, stroked }
@@ -193,26 +194,6 @@ test "the worst tangle found strays 6.76 √n cells" {
   expect (distance / F64(steps).sqrt()).to_fixed(2) == "6.76"
 }
 
-// These are held to a tighter limit, so that a change which makes routes a little worse shows too.
-test "every route of the plain outlines stays closer than that, at each size" {
-  set_time_limit(120s)
-  outline = each(Outline.all)
-  for side in 1..=32 {
-    for route in meander.plan(outlined(outline, side)).routes {
-      expect first_stray(route, 20, route.size()) is none
-    }
-  }
-}
-
-test "a solid part stays as close wherever its neighbor begins" {
-  set_time_limit(120s)
-  for gap in 8..22 {
-    for route in meander.plan(Mask.new(30, 30, (column, _) => column != gap)).routes {
-      expect first_stray(route, 20, 16 * 16) is none
-    }
-  }
-}
-
 test "the stem of a T stays close" {
   letter = Mask.new(65, 65, (column, row) => row < 8 or 27 <= column < 35)
   expect first_stray(meander.plan(letter).routes[0], 36, 16 * 16) is none
@@ -238,4 +219,50 @@ test "a job's passes stay as close as the routes" (
   for pass in meander.job(meander.plan(mask), meander.Cell { x, y }).passes {
     expect first_stray(pass.route, 36, (2 * brush).pow(2)) is none
   }
+}
+
+// The rest are held to tighter limits than the rule's, so that a change which makes routes a little
+// worse shows too.
+
+test "chosen rectangles stay within √(8n) cells for 1,000 steps" {
+  (width, height) = each((64, 64), (100, 63), (101, 64), (95, 64), (37, 150), (77, 77), (301, 20))
+  expect first_stray(meander.rectangle(width, height), 8, 1000) is none
+}
+
+test "every route of the small plain outlines stays within √(20n) cells" {
+  set_time_limit(120s)
+  outline = each(Outline.all)
+  for side in 1..=32 {
+    for route in meander.plan(outlined(outline, side)).routes {
+      expect first_stray(route, 20, route.size()) is none
+    }
+  }
+}
+
+test "large plain outlines stay within √(20n) cells for 1,024 steps" {
+  route = meander.plan(outlined(each(Outline.all), each(50, 64))).routes[0]
+  expect first_stray(route, 20, 1024) is none
+}
+
+test "a solid part stays within √(20n) cells wherever its neighbor begins" {
+  set_time_limit(120s)
+  for gap in 8..22 {
+    for route in meander.plan(Mask.new(30, 30, (column, _) => column != gap)).routes {
+      expect first_stray(route, 20, 16 * 16) is none
+    }
+  }
+}
+
+// Halving these masks cuts a strip from the edge of a solid part. It mustn't get one straight run.
+test "a route stays within √(20n) cells where a cut passes just inside an edge" {
+  (side, thickness) = each((60, 1), (61, 1), (90, 2), (120, 3))
+  (is_transposed, is_mirrored) = (each(false, true), each(false, true))
+  has_neck = each(false, true)
+  mask = Mask.new(side, side, (column, row) => {
+    (across, along) = if is_transposed { (row, column) } else { (column, row) }
+    gap = if is_mirrored { side / 2 - thickness - 1 } else { side / 2 + thickness }
+    across != gap or has_neck and along < side / 3
+  })
+
+  for route in meander.plan(mask).routes { expect first_stray(route, 20, 256) is none }
 }

@@ -1,5 +1,5 @@
 import meander { Cell, Favor, Mask, Place, Plan }
-import ./checks { cell, expect_path_through, looked_up, spread, turns }
+import ./checks { cell, expect_path_through, looked_up, turns }
 import ./shapes { Outline, dabbed, from_bits, outlined, speckled }
 
 // The model: floods the mask a cell at a time, starting each part from its first cell in reading
@@ -107,26 +107,4 @@ test "a cell that's far outside the mask isn't found" {
   }
 
   expect plan.routes[0].cell_at(each(Int.min_value(), Int.max_value())) is none
-}
-
-test "a route stays close to where it just was" {
-  cells = meander.plan(outlined(each(Outline.all), each(50, 64))).routes[0].cells().list()
-  for steps in [64, 256, 1024] { expect spread(cells, steps) <= 20 }
-}
-
-// Halving these masks cuts a strip from the edge of a solid part. It used to get one straight run.
-test "a route stays close where a cut passes just inside an edge" {
-  (side, thickness) = each((60, 1), (61, 1), (90, 2), (120, 3))
-  (is_transposed, is_mirrored) = (each(false, true), each(false, true))
-  has_neck = each(false, true)
-  mask = Mask.new(side, side, (column, row) => {
-    (across, along) = if is_transposed { (row, column) } else { (column, row) }
-    gap = if is_mirrored { side / 2 - thickness - 1 } else { side / 2 + thickness }
-    across != gap or has_neck and along < side / 3
-  })
-
-  for route in meander.plan(mask).routes {
-    cells = route.cells().list()
-    for steps in [32, 64, 128, 256] { expect spread(cells, steps) <= 20 }
-  }
 }

@@ -1,5 +1,5 @@
 import meander { Cell, Section }
-import ./checks { cell, expect_path_through, looked_up, share_a_side, spread }
+import ./checks { cell, expect_path_through, looked_up, share_a_side }
 
 fn expect_filled(width: Int, height: Int) {
   route = meander.rectangle(width, height)
@@ -71,12 +71,6 @@ test "a square whose side is a power of two gets Hilbert's own curve" {
   side = each(1, 2, 4, 8, 16, 64)
   expect looked_up(meander.rectangle(side, side))
     == List.filled_by(side * side, step => hilbert_point(side, step))
-}
-
-test "a route stays close to where it just was" {
-  (width, height) = each((64, 64), (100, 63), (101, 64), (95, 64), (37, 150), (77, 77), (301, 20))
-  cells = looked_up(meander.rectangle(width, height))
-  for steps in [8, 16, 50, 200, 1000] { expect spread(cells, steps) <= 8 }
 }
 
 fn expect_sound_around(width: Int, height: Int, pick: Int) {
