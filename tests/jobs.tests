@@ -83,12 +83,6 @@ test "a job's steps go straight through its passes" {
   expect job.cell_at(far) is none and job.step_at(cell(far, far)) is none
 }
 
-test "a mask with no blocks has no passes" {
-  job = job_of(each("", "\n\n", "..\n.."), cell(3, -4))
-  expect job.passes.is_empty() and job.size() == 0
-  expect job.cell_at(0) is none and job.step_at(cell(0, 0)) is none
-}
-
 test "a home may be a billion away, and no more" {
   billion = 1_000_000_000
   expect_like_the_model(

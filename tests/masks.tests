@@ -1,4 +1,5 @@
-import meander { Mask }
+// Describing a mask, and what comes of one that has no blocks.
+import meander { Favor, Mask }
 import ./checks { cell }
 
 test "each character of a picture is a block of four cells" {
@@ -55,9 +56,49 @@ test "a failure of that function reaches the caller" {
   }) fails Unreadable {}
 }
 
-test "impossible sizes are refused" {
+test "a mask of an impossible size is refused" {
   expect Mask.new(-1, 1, (_, _) => true) fails :negative_size
   expect Mask.new(1, -1, (_, _) => true) fails :negative_size
   expect Mask.new(65_536, 65_537, (_, _) => true) fails :too_large
   expect Mask.new(Int.max_value(), Int.max_value(), (_, _) => true) fails :too_large
+}
+
+test "a mask that's just over the limit is refused, even with no blocks" {
+  (columns, rows) = each(((1 << 32) + 1, 0), (0, (1 << 32) + 1), (65_537, 65_536))
+  expect Mask.new(columns, rows, (_, _) => true) fails :too_large
+}
+
+// Masks with no blocks.
+
+fn expect_nothing_to_draw(mask: Mask) {
+  origin = cell(0, 0)
+  plan = meander.plan(mask, each(Favor.all))
+  expect plan.routes.is_empty() and plan.locate(origin) is none
+
+  job = meander.job(plan, each(origin, cell(3, -4)))
+  expect job.passes.is_empty() and job.size() == 0 and job.moves().count() == 0
+  expect job.cell_at(0) is none and job.step_at(origin) is none
+}
+
+test "a picture with no blocks has no routes, passes or moves" {
+  expect_nothing_to_draw(Mask.parse(each("", "\n\n", "..", "..\n..")))
+}
+
+// A mask with no rows or no columns has no blocks, whatever its function would say.
+fn without_area(side: Int) -> Mask {
+  (columns, rows) = each((side, 0), (0, side))
+  mask = Mask.new(columns, rows, (_, _) => true)
+  expect mask.columns == columns and mask.rows == rows
+  mask
+}
+
+test "the longest masks with no blocks are planned and made into jobs at once" {
+  expect_nothing_to_draw(without_area(1 << 32))
+}
+
+type Side = Int where 0 <= it <= 1 << 32
+
+// A test's steps are limited, so this fails if any stage goes along the side that isn't 0.
+test "a mask with no blocks takes no work, whatever its other side" (side: Side) {
+  expect_nothing_to_draw(without_area(side))
 }

@@ -52,8 +52,6 @@ test "the first travel is from home, however far" {
   expect moves_of("#", cell(-1_000_000_000, 1_000_000_000)) == "up (0,1); down (0,0), (1,0), (1,1)"
 }
 
-test "a mask with no blocks has no moves" { expect moves_of(each("", ".."), cell(0, 0)) == "" }
-
 test "each section's moves start from home" {
   home = cell(9, 2)
   job = job_of("##.#\n#..#", home)

@@ -74,11 +74,6 @@ test "an island in a lake gets its own route" {
   expect_covered(mask)
 }
 
-test "a mask with no blocks has no routes" {
-  plan = meander.plan(Mask.parse(each("", "\n\n", "..\n..")), each(Favor.all))
-  expect plan.routes.is_empty() and plan.locate(cell(0, 0)) is none
-}
-
 test "every mask of four by three blocks is covered" {
   set_time_limit(120s)
   for bits in 0..1 << 12 { expect_covered(from_bits(4, 3, bits)) }
