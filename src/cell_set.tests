@@ -29,7 +29,7 @@ test "distances are compared exactly, where a float would round and an Int would
 type Inside = Int where 0 <= it < 40
 type Around = Int where -60 <= it <= 100
 
-test "it finds what looking at every cell does" (
+test "the nearest cell is the one that looking at every cell finds" (
   places: List<(Inside, Inside)>,
   x: Around,
   y: Around,

@@ -30,7 +30,7 @@ test "a straight run is found to stray, just as soon as it does" {
   expect first_stray(line, 36, 100) == (0, 37)
 }
 
-test "n steps in a rectangle lead at most 3 √n cells away" {
+test "n steps in a small rectangle lead at most 3 √n cells away" {
   set_time_limit(120s)
   for short in 1..=20 {
     for long in short..=2 * short + 4 {
@@ -41,14 +41,14 @@ test "n steps in a rectangle lead at most 3 √n cells away" {
 
 type Side = Int where 1 <= it <= 90
 
-test "that holds in larger rectangles too" (width: Side, height: Side) {
+test "n steps in a larger rectangle lead at most 3 √n cells away" (width: Side, height: Side) {
   set_time_limit(120s)
   expect first_stray(meander.rectangle(width, height), 9, min(width, height).pow(2)) is none
 }
 
 type Brush = Int where 4 <= it <= 14
 
-test "n steps in a mask lead at most 6 √n cells away" (brush: Brush, is_round: Bool, seed: u64) {
+test "n steps among dabs lead at most 6 √n cells away" (brush: Brush, is_round: Bool, seed: u64) {
   set_time_limit(120s)
   for route in meander.plan(dabbed(brush, is_round, seed)).routes {
     expect first_stray(route, 36, (2 * brush).pow(2)) is none
@@ -63,7 +63,7 @@ fn expect_close(mask: Mask, brush: Int) {
   }
 }
 
-test "that holds in masks of long strokes too" (brush: Brush, seed: u64) {
+test "n steps among long strokes lead at most 6 √n cells away" (brush: Brush, seed: u64) {
   set_time_limit(120s)
   expect_close(stroked(brush, seed), brush)
 }
@@ -206,7 +206,7 @@ test "a bar between two slits stays close" {
 
 type Near = Int where -20 <= it <= 200
 
-// A pass goes on from its route's end to its start, which the tests above never do.
+// A pass goes on from its route's end to its start, which a plan's route never does.
 test "a job's passes stay as close as the routes" (
   brush: Brush,
   is_round: Bool,

@@ -21,7 +21,7 @@ test "each arm of an L gets runs in its own direction" {
   expect turns_of(outlined(:elbow, 40), :straight_runs) is [count] and count <= 4 * 20
 }
 
-test "each part chooses its own direction" {
+test "each part chooses its own direction for straight runs" {
   wide_and_tall = Mask.new(13, 7, (column, row) => column < 7 and row < 5 or column > 7)
   expect turns_of(wide_and_tall, :straight_runs) is [wide, tall] and wide < 20 and tall < 20
 }

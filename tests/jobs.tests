@@ -83,7 +83,7 @@ test "a job's steps go straight through its passes" {
   expect job.cell_at(far) is none and job.step_at(cell(far, far)) is none
 }
 
-test "a home may be a billion away, and no more" {
+test "a home may be a billion away" {
   billion = 1_000_000_000
   expect_like_the_model(
     speckled(9, 7, 40, 1),
@@ -91,7 +91,7 @@ test "a home may be a billion away, and no more" {
   )
 }
 
-test "a home that's further is refused" {
+test "a home that's more than a billion away is refused" {
   plan = meander.plan(Mask.parse(each("#", "")))
   far = each(1_000_000_001, -1_000_000_001, Int.max_value(), Int.min_value())
   for home in [cell(far, 0), cell(0, far), cell(far, far)] {
@@ -109,7 +109,7 @@ type Side = Int where 0 <= it <= 14
 type Percent = Int where 0 <= it <= 100
 type Near = Int where -20 <= it <= 50
 
-test "so are random masks" (
+test "random masks are drawn as the model draws them" (
   columns: Side,
   rows: Side,
   included: Percent,
@@ -120,17 +120,23 @@ test "so are random masks" (
   expect_like_the_model(speckled(columns, rows, included, seed), cell(x, y))
 }
 
-test "so are specks that lie far apart" (seed: u64, x: Near, y: Near) {
+test "specks that lie far apart are drawn as the model draws them" (seed: u64, x: Near, y: Near) {
   expect_like_the_model(speckled(60, 40, 1, seed), cell(x, y))
 }
 
 type Brush = Int where 1 <= it <= 4
 
-test "so are several solid parts" (brush: Brush, is_round: Bool, seed: u64, x: Near, y: Near) {
+test "several solid parts are drawn as the model draws them" (
+  brush: Brush,
+  is_round: Bool,
+  seed: u64,
+  x: Near,
+  y: Near,
+) {
   expect_like_the_model(dabbed(brush, is_round, seed), cell(x, y))
 }
 
-test "so are parts inside one another, and a home in the middle of a ring" {
+test "nested parts, and outlines around the home, are drawn as the model draws them" {
   rings = Mask.new(13, 13, (column, row) => max((column - 6).abs(), (row - 6).abs()) % 2 == 0)
   expect_like_the_model(rings, cell(each(-1, 7, 13), 13))
   expect_like_the_model(outlined(each(Outline.all), 13), cell(13, 12))

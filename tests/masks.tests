@@ -22,7 +22,7 @@ test "short lines, spaces and Windows line ends mean what they look like" {
   }
 }
 
-test "a character that could mean either is refused, with its place" {
+test "a picture's unknown character is refused, with its place" {
   expect Mask.parse("##\n#.x") fails :unknown_character(2, 3)
   expect Mask.parse("#█") fails :unknown_character(1, 2)
   expect Mask.parse("\t#") fails :unknown_character(1, 1)
@@ -35,7 +35,7 @@ test "a mask has the blocks that its function chose, and none beyond its edges" 
 }
 
 // No claim covers a function that changes something, such as one that reads the next pixel.
-test "the function is asked about each block once, in reading order" {
+test "Mask.new asks about each block once, in reading order" {
   var asked = List<(Int, Int)>()
   mask = Mask.new(3, 2, (column, row) => {
     asked.push((column, row))
@@ -48,7 +48,7 @@ test "the function is asked about each block once, in reading order" {
 
 data Unreadable {}
 
-test "a failure of that function reaches the caller" {
+test "a failure of the function that Mask.new asks reaches the caller" {
   expect Mask.new(2, 2, (_, row) => if row == 0 {
     true
   } else {

@@ -38,12 +38,12 @@ test "a pass goes on past its route's old end" {
       + "up (3,1); down (1,1), (1,3), (0,3), (0,0), (3,0)"
 }
 
-test "a tie goes to the smaller y" {
+test "of two cells that are equally near, a pass starts at the one with the smaller y" {
   expect moves_of(".#\n#.", cell(0, 0))
     == "up (2,0); down (3,0), (3,1), (2,1); up (1,2); down (1,3), (0,3), (0,2)"
 }
 
-test "the nearest cell is as the crow flies" {
+test "a pass starts at the nearest cell as the crow flies" {
   expect moves_of("...#\n....\n..#.", cell(0, 0))
     == "up (4,4); down (5,4), (5,5), (4,5); up (6,1); down (6,0), (7,0), (7,1)"
 }
@@ -74,7 +74,7 @@ test "an empty run has no moves" {
   expect job_of("##.#\n#..#", cell(9, 2)).moves_in(Section { start: step, end: step }).count() == 0
 }
 
-test "a run that isn't part of the job is refused" {
+test "the moves of a run that isn't part of the job are refused" {
   (start, end) = each((15, 21), (-1, 3), (3, 2), (21, 21), (Int.min_value(), Int.max_value()))
   expect job_of("##.#\n#..#", cell(9, 2)).moves_in(Section { start, end }) fails :outside_route
 }
@@ -131,7 +131,7 @@ type Side = Int where 0 <= it <= 12
 type Percent = Int where 0 <= it <= 100
 type Near = Int where -20 <= it <= 50
 
-test "that holds for each section of a random mask" (
+test "the moves of each section of a random mask ink just its cells" (
   side: Side,
   included: Percent,
   seed: u64,

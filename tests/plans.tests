@@ -92,7 +92,7 @@ test "masks with several solid parts are covered" (brush: Brush, is_round: Bool,
   expect_covered(dabbed(brush, is_round, seed))
 }
 
-test "larger shapes are covered" { expect_covered(outlined(each(Outline.all), 27)) }
+test "the plain outlines are covered" { expect_covered(outlined(each(Outline.all), 27)) }
 
 test "a cell that's far outside the mask isn't found" {
   plan = meander.plan(Mask.parse("##\n##"))

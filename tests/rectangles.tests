@@ -100,7 +100,7 @@ test "lookups and walks agree in the largest rectangles that an Int can count" {
   for pick in [0, -1, -2, most / 2, most / 3] { expect_sound_around(most / height, height, pick) }
 }
 
-test "impossible sizes are refused" {
+test "a rectangle of an impossible size is refused" {
   expect meander.rectangle(-1, 5) fails :negative_size
   expect meander.rectangle(0, -1) fails :negative_size
   expect meander.rectangle(1 << 32, 1 << 31) fails :too_large

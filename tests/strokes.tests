@@ -79,7 +79,11 @@ test "the first strokes from the middle of a huge rectangle come at once" {
 
 type Side = Int where 8 <= it <= 3_000_000_000
 
-test "so do those from any step" (width: Side, height: Side, pick: Int) {
+test "the first strokes from any step of a huge rectangle come at once" (
+  width: Side,
+  height: Side,
+  pick: Int,
+) {
   expect_first_strokes(width, height, pick.floor_mod(width * height - 60))
 }
 
