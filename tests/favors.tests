@@ -6,6 +6,30 @@ fn turns_of(mask: Mask, favor: Favor) -> List<Int> {
   meander.plan(mask, favor).routes.map(route => turns(route))
 }
 
+// Where each of the route's strokes ends. The first has to start at (0, 0).
+fn stroke_ends(mask: Mask, favor: Favor) -> Text {
+  strokes = meander.plan(mask, favor).routes[0].strokes().list()
+  expect strokes[0].from == cell(0, 0)
+  strokes.map(stroke => "{stroke.to.x},{stroke.to.y}").join(" ")
+}
+
+test "each favor has its own known route through three by three blocks" {
+  full = Mask.new(3, 3, (_, _) => true)
+  expect stroke_ends(full, :turns)
+    == "3,0 3,2 4,2 4,0 5,0 5,5 4,5 4,3 3,3 3,5 0,5 0,4 2,4 2,3 0,3 0,2 2,2 2,1 0,1"
+  expect stroke_ends(full, :straight_runs) == "5,0 5,1 1,1 1,2 5,2 5,3 1,3 1,4 5,4 5,5 0,5 0,1"
+}
+
+test "each favor has its own known route through a T" {
+  letter = Mask.new(65, 65, (column, row) => row < 8 or 27 <= column < 35)
+  (favor, strokes, at_2000) =
+    each((Favor.turns, 1889, cell(63, 69)), (Favor.straight_runs, 64, cell(69, 19)))
+  expect meander.plan(letter, favor).routes is [route]
+    and route.size() == 3904
+    and route.strokes().count() == strokes
+    and route.cell_at(2000) == at_2000
+}
+
 test "straight runs follow a rectangle's longer side" {
   (columns, rows) = each((30, 17), (17, 30), (40, 3), (2, 9))
 

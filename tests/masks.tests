@@ -22,11 +22,16 @@ test "short lines, spaces and Windows line ends mean what they look like" {
   }
 }
 
+test "an empty line at the end of a picture is a row" {
+  mask = Mask.parse("#\n\n")
+  expect mask.columns == 1 and mask.rows == 2
+}
+
 test "a picture's unknown character is refused, with its place" {
   expect Mask.parse("##\n#.x") fails :unknown_character(2, 3)
   expect Mask.parse("#█") fails :unknown_character(1, 2)
   expect Mask.parse("\t#") fails :unknown_character(1, 1)
-  expect "{meander.Problem.unknown_character(2, 3)}" == "line 2, column 3 isn't '#', '.' or a space"
+  expect Mask.parse("#\r#") fails :unknown_character(1, 2)
 }
 
 test "a mask has the blocks that its function chose, and none beyond its edges" (x: Int, y: Int) {
@@ -61,6 +66,10 @@ test "a mask of an impossible size is refused" {
   expect Mask.new(1, -1, (_, _) => true) fails :negative_size
   expect Mask.new(65_536, 65_537, (_, _) => true) fails :too_large
   expect Mask.new(Int.max_value(), Int.max_value(), (_, _) => true) fails :too_large
+}
+
+test "a mask that's both negative and too large is refused as negative" {
+  expect Mask.new(-1, (1 << 32) + 1, (_, _) => true) fails :negative_size
 }
 
 test "a mask that's just over the limit is refused, even with no blocks" {

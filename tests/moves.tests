@@ -69,6 +69,29 @@ test "one fill of ink may span several passes" {
     == "up (7,1); down (7,1); up (3,1); down (1,1), (1,3), (0,3)"
 }
 
+test "a job in more sections than it has cells gives a dot for each cell, and then no moves" {
+  home = cell(5, 5)
+  job = job_of("#", home)
+  sections = job.sections(6)
+  expect sections.map(section => written(home, job.moves_in(section).list())) == [
+    "up (1,1); down (1,1)",
+    "up (0,1); down (0,1)",
+    "up (0,0); down (0,0)",
+    "up (1,0); down (1,0)",
+    "",
+    "",
+  ]
+
+  expect sections[4..].all(section => section == Section { start: 4, end: 4 })
+}
+
+test "the sections of a job with no cells are empty, and have no moves" {
+  job = job_of("..", cell(0, 0))
+  sections = job.sections(3)
+  expect sections == List.filled(3, Section { start: 0, end: 0 })
+  expect sections.all(section => job.moves_in(section).count() == 0)
+}
+
 test "an empty run has no moves" {
   step = each(0, 3, 8, 20)
   expect job_of("##.#\n#..#", cell(9, 2)).moves_in(Section { start: step, end: step }).count() == 0
@@ -83,6 +106,17 @@ test "moves stay ended" {
   var moves = job_of("#", cell(0, 0)).moves()
   for _ in 0..4 { expect moves.next() is not none }
   expect moves.next() is none and moves.next() is none
+}
+
+test "a copy of a job's moves goes on from the same place as the original" {
+  var moves = job_of("#.#", cell(0, 0)).moves()
+  for _ in 0..3 { expect moves.next() is not none }
+
+  var copied = copy moves
+  var rest = List<Move>()
+  while moves.next() is some(move) { rest.push(move) }
+  expect written(cell(1, 1), rest) == "down (0,1); up (4,1); down (4,0), (5,0), (5,1)"
+  expect (take copied).list() == rest
 }
 
 // The model: takes each pass's cells that are in the run, and gives a travel and their strokes.

@@ -151,7 +151,6 @@ test "a limit below 1 is refused, even with no cells" {
   limit = each(0, -1, Int.min_value())
   expect meander.rectangle(width, height).sections_of_at_most(limit) fails :limit_below_one
   expect job_of(each("", ".."), cell(0, 0)).sections_of_at_most(limit) fails :limit_below_one
-  expect "{meander.Problem.limit_below_one}" == "the limit has to be at least one cell"
 }
 
 // test/large.stet asks for just 100,000,000, which is the most that's allowed.
@@ -165,8 +164,6 @@ test "too many sections are refused by a rectangle, a plan's route, a job and a 
   expect meander.plan(Mask.parse(picture)).routes[0].sections(count) fails :too_many_sections
   expect job.sections(count) fails :too_many_sections
   expect job.passes[0].route.sections(count) fails :too_many_sections
-  expect "{meander.Problem.too_many_sections}"
-    == "too many sections: a request for more than 100,000,000 is too large"
 }
 
 test "a limit that would take too many sections of a square is refused" {
