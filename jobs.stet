@@ -75,25 +75,3 @@ pub fn Job.step_at(self, cell: Cell) -> Int? {
 
   @itinerary.step_at(cell)
 }
-
-// Cuts the job into `count` sections, just as a route is cut. One may span several passes.
-pub fn Job.sections(self, count: Int) -> List<Section> fails Problem {
-  claim succeeds == (1 <= count <= 100_000_000)
-  claim if succeeds { result.size == count and sections.covers(result, @size()) }
-  claim if succeeds {
-    every a in result {
-      every b in result { a.size() <= b.size() + 1 }
-    }
-  }
-
-  sections.divide(@size(), count)
-}
-
-// Cuts the job into as few sections as will do, with at most `limit` cells in each, just as a route
-// is cut. Travel doesn't count, and a section may span several passes.
-pub fn Job.sections_of_at_most(self, limit: Int) -> List<Section> fails Problem {
-  claim succeeds == (limit >= 1 and @size() <= limit * 100_000_000)
-  claim if succeeds { sections.is_cut_by_limit(result, @size(), limit) }
-
-  sections.divide_by_limit(@size(), limit)
-}

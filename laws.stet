@@ -130,18 +130,3 @@ pub proof fn pass_follows_its_route(planned: Plan, home: Cell, index: Int, step:
         == route.cell_at(entry + step - if entry + step < route.size() { 0 } else { route.size() })
   }
 }
-
-// No way of cutting a route that keeps to the limit, even or not, takes fewer fills of ink.
-pub proof fn no_fewer_sections_would_do(route: Route, limit: Int, other: [Section]) {
-  require sections.covers(other, route.size()), every section in other { section.size() <= limit }
-  claim if route.sections_of_at_most(limit) returns chosen { chosen.size <= other.size }
-
-  sections.holds_at_most(other, route.size(), limit)
-}
-
-pub proof fn no_fewer_job_sections_would_do(made: Job, limit: Int, other: [Section]) {
-  require sections.covers(other, made.size()), every section in other { section.size() <= limit }
-  claim if made.sections_of_at_most(limit) returns chosen { chosen.size <= other.size }
-
-  sections.holds_at_most(other, made.size(), limit)
-}

@@ -2,7 +2,7 @@
 
 pub module
 
-part strokes, jobs, moves, laws
+part sections, strokes, jobs, moves, laws
 
 import ./src/cell as cells
 import ./src/compact
@@ -91,29 +91,6 @@ pub fn Route.step_at(self, cell: Cell) -> Int? {
     :rectangle(area) => area.step_at(cell)
     :pass(lap) => lap.step_at(cell)
   }
-}
-
-// Cuts the route into `count` sections, in order. If its cells don't divide evenly, the first
-// sections are one cell longer, and if there are too few of them, the last sections are empty.
-pub fn Route.sections(self, count: Int) -> List<Section> fails Problem {
-  claim succeeds == (1 <= count <= 100_000_000)
-  claim if succeeds { result.size == count and sections.covers(result, @size()) }
-  claim if succeeds {
-    every a in result {
-      every b in result { a.size() <= b.size() + 1 }
-    }
-  }
-
-  sections.divide(@size(), count)
-}
-
-// Cuts the route into as few sections as will do, in order, with at most `limit` cells in each.
-// They're as even as those of `sections`, and a route with no cells has none.
-pub fn Route.sections_of_at_most(self, limit: Int) -> List<Section> fails Problem {
-  claim succeeds == (limit >= 1 and @size() <= limit * 100_000_000)
-  claim if succeeds { sections.is_cut_by_limit(result, @size(), limit) }
-
-  sections.divide_by_limit(@size(), limit)
 }
 
 // Some of a route's cells, in order. Loop over them with `for`, or collect them with `list()`.

@@ -1,5 +1,4 @@
-// A list of this many takes 1.6 GB.
-pub const max_sections = 100_000_000
+import ./section { max_sections }
 
 // Why a call was refused.
 pub type Problem =
