@@ -1,5 +1,3 @@
-import ./block { Block }
-
 // Draws each block as `o`, with its links between them.
 fn drawn(picture: Str) -> List<Text> {
   mask = Mask.parse(picture)
