@@ -7,17 +7,20 @@ const farthest_home = 1_000_000_000
 
 // A plan's routes, in the order that a plotter draws them. Its steps are numbered from 0, straight
 // through its passes.
-pub type Job { pub readonly passes: List<Pass>, itinerary: Frozen<Itinerary> }
-  claim @passes.size == @itinerary.legs.size
+//
+// `passes` is for callers to read. The job's lookups and its `Moves` use the same passes in
+// `stored`, which can be shared without a copy.
+pub type Job { pub readonly passes: List<Pass>, stored: Frozen<StoredJob> }
+  claim @passes.size == @stored.passes.size
   claim every index, pass in @passes {
-    pass.route.shape is :pass(lap)
-      and identical(lap, @itinerary.legs[index].lap)
-      and pass.route_index == lap.index
-      and pass.steps == @itinerary.legs[index].steps
+    pass.route.shape is :pass(around)
+      and identical(around, @stored.passes[index].route)
+      and pass.route_index == around.index
+      and pass.steps == @stored.passes[index].steps
   }
 
 // Where the pen waits.
-pub spec fn Job.home(self) -> Cell { @itinerary.home }
+pub spec fn Job.home(self) -> Cell { @stored.home }
 
 // The drawing of one of a plan's routes, without lifting the pen.
 pub data Pass {
@@ -40,7 +43,7 @@ pub fn job(planned: Plan, home: Cell) -> Job fails Problem {
     result.home() == home and result.passes.size == planned.routes.size
   }
 
-  claim if succeeds { identical(result.itinerary.tour, planned.tour) }
+  claim if succeeds { identical(result.stored.plan, planned.stored) }
   claim if succeeds {
     every cell: Cell {
       (result.step_at(cell) is none) == (planned.locate(cell) is none)
@@ -49,23 +52,27 @@ pub fn job(planned: Plan, home: Cell) -> Job fails Problem {
 
   if min(home.x, home.y) < -farthest_home or max(home.x, home.y) > farthest_home { fail :too_large }
 
-  itinerary = Frozen.of(itineraries.nearest_first(planned.tour, home))
-  passes = itinerary.legs.map(leg => {
-    Pass { route_index: leg.lap.index, route: Route { shape: :pass(leg.lap) }, steps: leg.steps }
+  stored = Frozen.of(stored_job.nearest_first(planned.stored, home))
+  passes = stored.passes.map(pass => {
+    Pass {
+      route_index: pass.route.index,
+      route: Route { shape: :pass(pass.route) },
+      steps: pass.steps,
+    }
   })
 
-  Job { passes, itinerary }
+  Job { passes, stored }
 }
 
 // How many cells the job draws.
-pub fn Job.size(self) -> Int { @itinerary.size() }
+pub fn Job.size(self) -> Int { @stored.size() }
 
 // Where the pen is at a step, or none if the job has no such step.
 pub fn Job.cell_at(self, step: Int) -> Cell? {
   claim never panics
   claim terminates
 
-  @itinerary.cell_at(step)
+  @stored.cell_at(step)
 }
 
 // When the job draws a cell, or none if it never does.
@@ -73,5 +80,5 @@ pub fn Job.step_at(self, cell: Cell) -> Int? {
   claim never panics
   claim terminates
 
-  @itinerary.step_at(cell)
+  @stored.step_at(cell)
 }

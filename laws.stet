@@ -14,8 +14,8 @@ pub proof fn cell_is_found_again(route: Route, cell: Cell) {
 
   match route.shape {
     :rectangle(area) => hilbert.cell_is_found_again(area, cell)
-    :part(tour, _) => tours.cell_is_found_again(tour.value, cell)
-    :pass(lap) => laps.cell_is_found_again(lap, cell)
+    :part(stored, _) => stored_plan.cell_is_found_again(stored.value, cell)
+    :pass(around) => pass_route.cell_is_found_again(around, cell)
   }
 }
 
@@ -27,8 +27,8 @@ pub proof fn never_jumps(route: Route, step: Int) {
 
   match route.shape {
     :rectangle(area) => hilbert.never_jumps(area, step)
-    :part(tour, steps) => tours.never_jumps(tour.value, steps, steps.start + step)
-    :pass(lap) => laps.never_jumps(lap, step)
+    :part(stored, steps) => stored_plan.never_jumps(stored.value, steps, steps.start + step)
+    :pass(around) => pass_route.never_jumps(around, step)
   }
 }
 
@@ -39,7 +39,7 @@ pub proof fn located_cell_is_visited(planned: Plan, cell: Cell) {
       and planned.routes[place.route].cell_at(place.step) == cell
   }
 
-  tours.cell_is_found_again(planned.tour.value, cell)
+  stored_plan.cell_is_found_again(planned.stored.value, cell)
 }
 
 // Whatever a route visits is located there. So no two routes share a cell, and none leaves the
@@ -87,7 +87,7 @@ pub proof fn job_step_is_found_again(made: Job, step: Int) {
 pub proof fn job_cell_is_found_again(made: Job, cell: Cell) {
   claim if made.step_at(cell) is some(step) { made.cell_at(step) == cell }
 
-  itineraries.cell_is_found_again(made.itinerary.value, cell)
+  stored_job.cell_is_found_again(made.stored.value, cell)
 }
 
 // Of the cells that are still to be drawn, a pass starts at the one that's nearest to the pen. That
@@ -101,7 +101,7 @@ pub proof fn pass_starts_at_the_nearest(made: Job, index: Int, later: Int) {
       and cells.is_preferred(made.cell_at(start - 1) else made.home(), first, undrawn)
   }
 
-  itineraries.enters_at_the_nearest(made.itinerary.value, index, later)
+  stored_job.enters_at_the_nearest(made.stored.value, index, later)
 }
 
 // A job's steps go straight through its passes.

@@ -7,13 +7,13 @@ part sections, strokes, jobs, moves, laws
 import ./src/cell as cells
 import ./src/compact
 import ./src/hilbert { Rectangle }
-import ./src/itinerary as itineraries { Itinerary }
-import ./src/lap as laps { Lap }
+import ./src/stored_job { StoredJob }
+import ./src/pass_route { PassRoute }
 import ./src/mask as masks
 import ./src/problem
 import ./src/section as sections
 import ./src/straight
-import ./src/tour as tours { Tour }
+import ./src/stored_plan { StoredPlan }
 
 // A cell of the grid. The top left one is (0, 0), x counts to the right and y counts down.
 pub type Cell = cells.Cell
@@ -30,12 +30,12 @@ pub type Problem = problem.Problem
 // A path that visits each of its cells once, and only moves between cells that share a side. Its
 // steps are numbered from 0.
 pub type Route { shape: Shape }
-  claim if @shape is :part(tour, steps) { tour.loops.has(steps) }
+  claim if @shape is :part(stored, steps) { stored.loops.has(steps) }
 
-// A part of a mask is one section of the tour that all of its parts share. A pass goes around such
-// a section from any of its steps. It has its own case, because a plan's lookups were 10 to 45%
+// A part of a mask is one loop of the stored plan that all of its parts share. A pass goes around
+// such a loop from any of its steps. It has its own case, because a plan's lookups were 10 to 45%
 // slower when the two were one. The lookups test for a part first, which saves it up to 10%.
-type Shape = rectangle(Rectangle) | part(Frozen<Tour>, Section) | pass(Lap)
+type Shape = rectangle(Rectangle) | part(Frozen<StoredPlan>, Section) | pass(PassRoute)
 
 // The route through a rectangle of cells, which starts at (0, 0). It isn't stored, so the rectangle
 // may have as many cells as an Int can count.
@@ -58,7 +58,7 @@ pub fn Route.size(self) -> Int {
   match @shape {
     :rectangle(area) => area.size()
     :part(_, steps) => steps.size()
-    :pass(lap) => lap.size()
+    :pass(around) => around.size()
   }
 }
 
@@ -68,13 +68,13 @@ pub fn Route.cell_at(self, step: Int) -> Cell? {
   claim terminates
 
   match @shape {
-    :part(tour, steps) => if 0 <= step < steps.size() {
-      tour.cell_at(steps.start + step)
+    :part(stored, steps) => if 0 <= step < steps.size() {
+      stored.cell_at(steps.start + step)
     } else {
       none
     }
     :rectangle(area) => area.cell_at(step)
-    :pass(lap) => if 0 <= step < lap.size() { lap.cell_at(step) } else { none }
+    :pass(around) => if 0 <= step < around.size() { around.cell_at(step) } else { none }
   }
 }
 
@@ -84,30 +84,30 @@ pub fn Route.step_at(self, cell: Cell) -> Int? {
   claim terminates
 
   match @shape {
-    :part(tour, steps) => {
-      step = try tour.step_at(cell)
+    :part(stored, steps) => {
+      step = try stored.step_at(cell)
       if steps.start <= step < steps.end { step - steps.start } else { none }
     }
     :rectangle(area) => area.step_at(cell)
-    :pass(lap) => lap.step_at(cell)
+    :pass(around) => around.step_at(cell)
   }
 }
 
 // Some of a route's cells, in order. Loop over them with `for`, or collect them with `list()`.
 pub type Cells { cursor: Cursor, left: Int }
   claim @left >= 0
-  claim if @cursor is :part(tour, step) { 0 <= step and step + @left <= tour.size() }
-  claim if @cursor is :pass(lap, step) { 0 <= step and step + @left <= lap.size() }
+  claim if @cursor is :part(stored, step) { 0 <= step and step + @left <= stored.size() }
+  claim if @cursor is :pass(around, step) { 0 <= step and step + @left <= around.size() }
 
-type Cursor = rectangle(hilbert.Walk) | part(Frozen<Tour>, Int) | pass(Lap, Int)
+type Cursor = rectangle(hilbert.Walk) | part(Frozen<StoredPlan>, Int) | pass(PassRoute, Int)
 
 // The cell that `next` will give after so many others, or none if there are too few.
 pub spec fn Cells.ahead(self, count: Int) -> Cell? {
   if not (0 <= count < @left) { return none }
   match @cursor {
     :rectangle(walk) => walk.ahead(count)
-    :part(tour, step) => tour.cell_at(step + count)
-    :pass(lap, step) => lap.cell_at(step + count)
+    :part(stored, step) => stored.cell_at(step + count)
+    :pass(around, step) => around.cell_at(step + count)
   }
 }
 
@@ -122,13 +122,13 @@ pub Cells is Iterator {
     @left -= 1
     match edit @cursor {
       :rectangle(walk) => walk.next()
-      :part(tour, step) => {
+      :part(stored, step) => {
         step += 1
-        tour.cell_at(step - 1)
+        stored.cell_at(step - 1)
       }
-      :pass(lap, step) => {
+      :pass(around, step) => {
         step += 1
-        lap.cell_at(step - 1)
+        around.cell_at(step - 1)
       }
     }
   }
@@ -173,8 +173,8 @@ fn Route.walk(self, section: Section) -> Cells {
 
   cursor: Cursor = match @shape {
     :rectangle(area) => :rectangle(area.walk_from(section.start))
-    :part(tour, steps) => :part(tour, steps.start + section.start)
-    :pass(lap) => :pass(lap, section.start)
+    :part(stored, steps) => :part(stored, steps.start + section.start)
+    :pass(around) => :pass(around, section.start)
   }
 
   Cells { cursor, left: section.size() }
@@ -182,11 +182,13 @@ fn Route.walk(self, section: Section) -> Cells {
 
 // The routes through a mask. There's one for each part whose blocks are connected by their sides,
 // in the order that reading the mask line by line comes to them. Each starts at the leftmost cell
-// of its top row, and ends just below that.
-pub type Plan { pub readonly routes: List<Route>, tour: Frozen<Tour> }
-  claim @routes.size == @tour.loops.size
+// of its top row, and ends just below that. The routes all read the plan's one set of tables.
+pub type Plan { pub readonly routes: List<Route>, stored: Frozen<StoredPlan> }
+  claim @routes.size == @stored.loops.size
   claim every index, route in @routes {
-    route.shape is :part(tour, steps) and identical(tour, @tour) and steps == @tour.loops[index]
+    route.shape is :part(stored, steps)
+      and identical(stored, @stored)
+      and steps == @stored.loops[index]
   }
 
 // Where a plan visits a cell: an index in its `routes`, and a step of that route.
@@ -219,8 +221,8 @@ pub fn plan(mask: Mask, favor: Favor = :turns) -> Plan {
     :straight_runs => straight.grow(mask)
   }
 
-  tour = Frozen.of(tours.wind(forest))
-  Plan { routes: tour.loops.map(steps => Route { shape: :part(tour, steps) }), tour }
+  stored = Frozen.of(stored_plan.wind(forest))
+  Plan { routes: stored.loops.map(steps => Route { shape: :part(stored, steps) }), stored }
 }
 
 // Which route visits a cell and when, or none if the cell isn't in the mask.
@@ -228,7 +230,7 @@ pub fn Plan.locate(self, cell: Cell) -> Place? {
   claim never panics
   claim terminates
 
-  step = try @tour.step_at(cell)
-  route = @tour.loop_at(step)
-  Place { route, step: step - @tour.loops[route].start }
+  step = try @stored.step_at(cell)
+  route = @stored.loop_at(step)
+  Place { route, step: step - @stored.loops[route].start }
 }

@@ -11,7 +11,7 @@ pub type MoveKind = travel | stroke
 // The moves that draw some of a job's steps, in order. Loop over them with `for`, or collect them
 // with `list()`.
 pub type Moves {
-  itinerary: Frozen<Itinerary>,
+  stored: Frozen<StoredJob>,
   // Where the next move starts.
   pub readonly pen: Cell,
   // What's left of the pass that the pen is on, or none before the first travel.
@@ -21,7 +21,7 @@ pub type Moves {
   // The job that they draw, for the claims.
   pub readonly job: ProofOnly<Job>,
 }
-  claim identical(@itinerary, @job.itinerary) and 0 <= @later.start <= @later.end <= @job.size()
+  claim identical(@stored, @job.stored) and 0 <= @later.start <= @later.end <= @job.size()
   claim if @strokes is some(strokes) and strokes.steps.start < strokes.steps.end {
     @later.start > 0 and @job.is_finished_by(strokes, @pen, @later)
   }
@@ -30,11 +30,11 @@ pub type Moves {
 spec fn Job.is_finished_by(self, strokes: Strokes, pen: Cell, later: Section) -> Bool {
   require 0 < later.start <= @size()
 
-  leg = @itinerary.legs[@itinerary.leg_at(later.start - 1)]
-  strokes.route.shape is :pass(lap)
-    and identical(lap, leg.lap)
-    and later.start == leg.steps.start + strokes.steps.end
-    and later.start == min(later.end, leg.steps.end)
+  pass = @stored.passes[@stored.pass_at(later.start - 1)]
+  strokes.route.shape is :pass(around)
+    and identical(around, pass.route)
+    and later.start == pass.steps.start + strokes.steps.end
+    and later.start == min(later.end, pass.steps.end)
     and strokes.route.cell_at(strokes.steps.start) == pen
 }
 
@@ -58,7 +58,7 @@ pub spec fn Job.end_of_pass(self, step: Int) -> Int {
     }
   }
 
-  if 0 <= step < @size() { @passes[@itinerary.leg_at(step)].steps.end } else { step }
+  if 0 <= step < @size() { @passes[@stored.pass_at(step)].steps.end } else { step }
 }
 
 // Whether the stroke's cells are those of the job's steps from `start` on, in order.
@@ -111,29 +111,29 @@ pub Moves is Iterator {
         }
     }
 
-    spec current = if @is_on_a_pass() { @itinerary.leg_at(@later.start - 1) } else { 0 }
+    spec current = if @is_on_a_pass() { @stored.pass_at(@later.start - 1) } else { 0 }
     from = @pen
     if edit @strokes is some(strokes) and strokes.next() is some(stroke) {
-      spec taken = @itinerary.legs[current]
+      spec taken = @stored.passes[current]
       prove every step in taken.steps.start..taken.steps.end {
         made.cell_at(step) == strokes.route.cell_at(step - taken.steps.start)
       } by {
-        itineraries.leg_is_followed(made.itinerary.value, current, step)
+        stored_job.pass_is_followed(made.stored.value, current, step)
       }
 
-      proof itineraries.leg_is_followed(made.itinerary.value, current, start)
+      proof stored_job.pass_is_followed(made.stored.value, current, start)
       @pen = stroke.to
       return Move { kind: :stroke, from, to: @pen }
     }
 
     if @later.size() == 0 { return none }
-    leg = @itinerary.legs[@itinerary.leg_at(@later.start)]
-    end = min(@later.end, leg.steps.end)
-    piece = Section { start: @later.start - leg.steps.start, end: end - leg.steps.start }
+    pass = @stored.passes[@stored.pass_at(@later.start)]
+    end = min(@later.end, pass.steps.end)
+    piece = Section { start: @later.start - pass.steps.start, end: end - pass.steps.start }
 
-    proof itineraries.leg_is_followed(@itinerary.value, @itinerary.leg_at(start), end - 1)
-    @pen = leg.lap.cell_at(piece.start)
-    @strokes = Route { shape: :pass(leg.lap) }.start_strokes(piece)
+    proof stored_job.pass_is_followed(@stored.value, @stored.pass_at(start), end - 1)
+    @pen = pass.route.cell_at(piece.start)
+    @strokes = Route { shape: :pass(pass.route) }.start_strokes(piece)
     @later.start = end
     Move { kind: :travel, from, to: @pen }
   }
@@ -173,11 +173,5 @@ pub spec fn Job.is_started_by(self, moves: Moves, section: Section) -> Bool {
 fn Job.start_moves(self, section: Section) -> Moves {
   require 0 <= section.start <= section.end <= @size()
 
-  Moves {
-    itinerary: @itinerary,
-    pen: @itinerary.home,
-    strokes: none,
-    later: section,
-    job: proof_only(self),
-  }
+  Moves { stored: @stored, pen: @stored.home, strokes: none, later: section, job: proof_only(self) }
 }

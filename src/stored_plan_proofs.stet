@@ -1,6 +1,6 @@
-// The terms that a tour's claims use, and what follows from those claims.
+// The terms that a stored plan's claims use, and what follows from those claims.
 
-part of tour
+part of stored_plan
 
 // Each table undoes the other.
 spec fn are_inverse(order: [Int], steps: [Int]) -> Bool {
@@ -24,7 +24,7 @@ spec fn ends_below_its_start(order: [Int], width: Int, start: Int, end: Int) -> 
 }
 
 // A loop that has a cell of the mask has its neighbors too.
-pub spec fn Tour.keeps_parts_whole(self, mask: Mask) -> Bool {
+pub spec fn StoredPlan.keeps_parts_whole(self, mask: Mask) -> Bool {
   every steps in @loops { has_its_neighbors(mask, @steps, steps.start, steps.end) }
 }
 
@@ -69,22 +69,22 @@ proof fn index_leads_back(cell: Cell, width: Int, height: Int) {
   }
 }
 
-pub proof fn cell_is_found_again(tour: Tour, cell: Cell) {
-  claim if tour.step_at(cell) is some(step) {
-    0 <= step < tour.size() and tour.cell_at(step) == cell
+pub proof fn cell_is_found_again(plan: StoredPlan, cell: Cell) {
+  claim if plan.step_at(cell) is some(step) {
+    0 <= step < plan.size() and plan.cell_at(step) == cell
   }
 }
 
-pub proof fn never_jumps(tour: Tour, steps: Section, step: Int) {
-  require tour.loops.has(steps), steps.start < step < steps.end
-  claim share_a_side(tour.cell_at(step - 1), tour.cell_at(step))
+pub proof fn never_jumps(plan: StoredPlan, steps: Section, step: Int) {
+  require plan.loops.has(steps), steps.start < step < steps.end
+  claim share_a_side(plan.cell_at(step - 1), plan.cell_at(step))
 }
 
 // A trail that starts at the first unvisited cell, and stops at a visited one, has gone around a
 // whole part. `order` and `steps` are the tables once it has been added to `before`.
 proof fn trail_circles_a_part(
   forest: Forest,
-  before: Tour,
+  before: StoredPlan,
   order: [Int],
   steps: [Int],
   trail: [Cell],

@@ -1,6 +1,7 @@
-// The loops that wind around a forest's trees, stored for lookups.
+// What a `Plan` stores: the loops that wind around a forest's trees, in tables for lookups. Each
+// loop is one of the plan's routes.
 
-part tour_proofs
+part stored_plan_proofs
 
 import ./block { Block }
 import ./cell { Cell, share_a_side }
@@ -12,7 +13,7 @@ const unvisited = -1
 
 // All of a mask's cells in one numbering, loop after loop. The loops share one table of steps,
 // since a table for each would cover the same ground many times where parts lie inside one another.
-pub type Tour {
+pub type StoredPlan {
   pub readonly width: Int,
   pub readonly height: Int,
   // For each step, its cell's index in `steps`.
@@ -31,7 +32,7 @@ pub type Tour {
   claim every steps in @loops { ends_below_its_start(@order, @width, steps.start, steps.end) }
 
 // Goes clockwise around each tree, from the leftmost cell of its top row.
-pub fn wind(forest: Forest) -> Tour {
+pub fn wind(forest: Forest) -> StoredPlan {
   proved require forest.is_grown()
   claim every cell: Cell {
     (result.step_at(cell) is not none) == forest.mask.has_cell(cell)
@@ -40,7 +41,7 @@ pub fn wind(forest: Forest) -> Tour {
   claim result.keeps_parts_whole(forest.mask)
 
   (width, height) = (2 * forest.mask.columns, 2 * forest.mask.rows)
-  var tour = Tour {
+  var plan = StoredPlan {
     width,
     height,
     order: [],
@@ -49,26 +50,26 @@ pub fn wind(forest: Forest) -> Tour {
   }
 
   for index in 0..width * height {
-    invariant tour.keeps_parts_whole(forest.mask)
+    invariant plan.keeps_parts_whole(forest.mask)
     invariant every passed in 0..index {
-      if forest.mask.has_cell(cell_of(passed, width)) { tour.steps[passed] != unvisited }
+      if forest.mask.has_cell(cell_of(passed, width)) { plan.steps[passed] != unvisited }
     }
 
-    if tour.steps[index] != unvisited { continue }
+    if plan.steps[index] != unvisited { continue }
     cell = Cell { x: index % width, y: index / width }
-    if forest.mask.has_cell(cell) { tour.add_loop(forest, cell) }
+    if forest.mask.has_cell(cell) { plan.add_loop(forest, cell) }
   }
 
   prove every cell: Cell {
-    (tour.step_at(cell) is not none) == forest.mask.has_cell(cell)
+    (plan.step_at(cell) is not none) == forest.mask.has_cell(cell)
   } by {
     index_leads_back(cell, width, height)
   }
 
-  tour
+  plan
 }
 
-fn Tour.add_loop(edit self, forest: Forest, first: Cell) {
+fn StoredPlan.add_loop(edit self, forest: Forest, first: Cell) {
   proved require @width == 2 * forest.mask.columns and @height == 2 * forest.mask.rows
   proved require forest.is_grown() and @keeps_parts_whole(forest.mask)
   proved require forest.mask.has_cell(first) and @steps[index_of(first, @width)] == unvisited
@@ -134,28 +135,28 @@ fn next_cell(forest: Forest, cell: Cell) -> Cell {
 
 fn index_of(cell: Cell, width: Int) -> Int { cell.y * width + cell.x }
 
-pub fn Tour.size(self) -> Int { @order.size }
+pub fn StoredPlan.size(self) -> Int { @order.size }
 
-pub fn Tour.cell_at(self, step: Int) -> Cell {
+pub fn StoredPlan.cell_at(self, step: Int) -> Cell {
   require 0 <= step < @size()
   claim @step_at(result) == step
 
   Cell { x: @order[step] % @width, y: @order[step] / @width }
 }
 
-pub fn Tour.step_at(self, cell: Cell) -> Int? {
+pub fn StoredPlan.step_at(self, cell: Cell) -> Int? {
   if not (0 <= cell.x < @width and 0 <= cell.y < @height) { return none }
   step = @steps[index_of(cell, @width)]
   if step == unvisited { none } else { step }
 }
 
 // The index of the loop that a step belongs to.
-pub fn Tour.loop_at(self, step: Int) -> Int {
+pub fn StoredPlan.loop_at(self, step: Int) -> Int {
   require 0 <= step < @size()
   claim 0 <= result < @loops.size and @loops[result].start <= step < @loops[result].end
 
   @loops.partition_point(steps => steps.end <= step)
 }
 
-// The index of the loop that visits a cell, or none if the cell isn't on the tour.
-pub fn Tour.loop_of(self, cell: Cell) -> Int? { @loop_at(try @step_at(cell)) }
+// The index of the loop that visits a cell, or none if the cell isn't in the plan.
+pub fn StoredPlan.loop_of(self, cell: Cell) -> Int? { @loop_at(try @step_at(cell)) }
