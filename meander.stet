@@ -171,13 +171,18 @@ fn Route.walk(self, section: Section) -> Cells {
   require 0 <= section.start <= section.end <= @size()
   claim @is_walked_by(result, section)
 
-  cursor: Cursor = match @shape {
-    :rectangle(area) => :rectangle(area.walk_from(section.start))
-    :part(stored, steps) => :part(stored, steps.start + section.start)
-    :pass(around) => :pass(around, section.start)
+  left = section.size()
+  match @shape {
+    :rectangle(area) => Cells { cursor: :rectangle(area.walk_from(section.start)), left }
+    :part(stored, steps) => Cells { cursor: :part(stored, steps.start + section.start), left }
+    :pass(around) => Cells.of_pass(around, section)
   }
+}
 
-  Cells { cursor, left: section.size() }
+fn Cells.of_pass(take around: PassRoute, section: Section) -> Cells {
+  proved require 0 <= section.start <= section.end <= around.size()
+
+  Cells { cursor: :pass(around, section.start), left: section.size() }
 }
 
 // The routes through a mask. There's one for each part whose blocks are connected by their sides,

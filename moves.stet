@@ -30,9 +30,8 @@ pub type Moves {
 spec fn Job.is_finished_by(self, strokes: Strokes, pen: Cell, later: Section) -> Bool {
   require 0 < later.start <= @size()
 
-  pass = @stored.passes[@stored.pass_at(later.start - 1)]
-  strokes.route.shape is :pass(around)
-    and identical(around, pass.route)
+  pass = @passes[@stored.pass_at(later.start - 1)]
+  identical(strokes.route, pass.route)
     and later.start == pass.steps.start + strokes.steps.end
     and later.start == min(later.end, pass.steps.end)
     and strokes.route.cell_at(strokes.steps.start) == pen
@@ -111,32 +110,49 @@ pub Moves is Iterator {
         }
     }
 
-    spec current = if @is_on_a_pass() { @stored.pass_at(@later.start - 1) } else { 0 }
-    from = @pen
-    if edit @strokes is some(strokes) and strokes.next() is some(stroke) {
-      spec taken = @stored.passes[current]
-      prove every step in taken.steps.start..taken.steps.end {
-        made.cell_at(step) == strokes.route.cell_at(step - taken.steps.start)
-      } by {
-        stored_job.pass_is_followed(made.stored.value, current, step)
-      }
-
-      proof stored_job.pass_is_followed(made.stored.value, current, start)
-      @pen = stroke.to
-      return Move { kind: :stroke, from, to: @pen }
-    }
-
-    if @later.size() == 0 { return none }
-    pass = @stored.passes[@stored.pass_at(@later.start)]
-    end = min(@later.end, pass.steps.end)
-    piece = Section { start: @later.start - pass.steps.start, end: end - pass.steps.start }
-
-    proof stored_job.pass_is_followed(@stored.value, @stored.pass_at(start), end - 1)
-    @pen = pass.route.cell_at(piece.start)
-    @strokes = Route { shape: :pass(pass.route) }.start_strokes(piece)
-    @later.start = end
-    Move { kind: :travel, from, to: @pen }
+    @continue_pass() else @start_next_pass()
   }
+}
+
+// Draws the next stroke of the pass that the pen is on, or gives none if there isn't one.
+fn Moves.continue_pass(edit self) -> Move? {
+  spec (made, start) = (@job, @start())
+  spec index = if @is_on_a_pass() { @stored.pass_at(@later.start - 1) } else { 0 }
+
+  edit strokes = try @strokes
+  stroke = try strokes.next()
+
+  // The strokes count the pass's own steps, and the claims count the job's.
+  spec steps = @stored.passes[index].steps
+  prove every step in steps.start..steps.end {
+    made.cell_at(step) == strokes.route.cell_at(step - steps.start)
+  } by {
+    stored_job.pass_is_followed(made.stored.value, index, step)
+  }
+
+  proof stored_job.pass_is_followed(made.stored.value, index, start)
+  Move { kind: :stroke, from: replace(edit @pen, stroke.to), to: stroke.to }
+}
+
+// Travels to the first of the later steps, and gets the strokes ready for as much of that pass as
+// is to be drawn. It gives none if there are no later steps.
+fn Moves.start_next_pass(edit self) -> Move? {
+  if @later.size() == 0 { return none }
+  index = @stored.pass_at(@later.start)
+  pass = @stored.passes[index]
+  end = min(@later.end, pass.steps.end)
+  piece = Section { start: @later.start - pass.steps.start, end: end - pass.steps.start }
+
+  proof stored_job.pass_is_followed(@stored.value, index, end - 1)
+  (from, to) = (@pen, pass.route.cell_at(piece.start))
+  @strokes = Strokes.through(
+    Cells.of_pass(pass.route, piece),
+    proof_only(@job.passes[index].route),
+    proof_only(piece),
+  )
+  @pen = to
+  @later.start = end
+  Move { kind: :travel, from, to }
 }
 
 // All of the job's moves, in order. Each pass gives one travel to its first cell, even if the pen

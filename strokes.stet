@@ -153,16 +153,28 @@ fn Route.start_strokes(self, section: Section) -> Strokes {
 
   route: ProofOnly<Route> = proof_only(self)
   steps: ProofOnly<Section> = proof_only(section)
-  var rest = @walk(section)
-  from = rest.next() else return Strokes { begun: none, rest, route, steps }
 
   // A line may be far too long to walk along. In any other rectangle, a turn is never far away.
-  if @shape is :rectangle(area) and min(area.width, area.height) == 1 {
+  if @shape is :rectangle(area) and min(area.width, area.height) == 1 and section.size() > 0 {
     proof hilbert.line_is_straight(area)
+    from = @cell_at(section.start) else panic("the section is on the route")
     to = @cell_at(section.end - 1) else panic("the section is on the route")
     rest = @walk(Section { start: section.end, end: section.end })
     return Strokes { begun: Stroke { from, to }, rest, route, steps }
   }
 
+  Strokes.through(@walk(section), route, steps)
+}
+
+// The strokes through some cells. Only the claims need to know which route and steps those are.
+fn Strokes.through(
+  take rest: Cells,
+  take route: ProofOnly<Route>,
+  steps: ProofOnly<Section>,
+) -> Strokes {
+  proved require 0 <= steps.start <= steps.end <= route.size() and route.is_walked_by(rest, steps)
+  claim identical(result.route, old route) and result.steps == steps
+
+  from = rest.next() else return Strokes { begun: none, rest, route, steps }
   Strokes { begun: Stroke { from, to: from }, rest, route, steps }
 }
