@@ -1,4 +1,5 @@
-// The rules that relate several of the package's calls. They hold for every route and every plan.
+// The rules that relate several of the package's calls, which a caller's own proofs may cite. They
+// hold for every route, plan and job. The two about sections are in sections.stet.
 
 part of meander
 

@@ -1,6 +1,8 @@
-// What a caller sees over several calls of `next`, which a claim can't make itself.
+// Proves what a caller sees over a whole loop through cells, strokes or moves. That takes several
+// calls of `next`, which a law can't make, so each function here is such a loop, with a claim that
+// it always returns true. They're only here to be proved, and nothing imports them.
 
-import ./meander { Cell, Job, Route, Section, Stroke }
+import meander { Cell, Job, Route, Section, Stroke }
 
 // A loop over a section meets the cell of each of its steps, in order, and then ends.
 pub fn loop_agrees_with_lookups(route: Route, section: Section) -> Bool fails meander.Problem {
