@@ -1,14 +1,11 @@
-// Runs large shapes through the package as a user's program would, checks every step and prints how
-// long each job took. Its argument is the shapes' side in cells, which is 2,000 by default.
+// Runs large rectangles and plans through the package as a user's program would, checks every step
+// and prints how long each took. Its argument is the shapes' side in blocks, 1,000 by default.
 import meander { Cell, Favor, Mask, Route }
 import random
+import ./harness { chessboard, nested_corners, side_in_blocks, square, timed }
 
-fn timed<T: Owned, E>(job: Str, cells: Int, work: fn() -> T fails E) -> T fails E {
-  start = Clock.monotonic()
-  result = work()
-  taken = Clock.monotonic() - start
-  Console.print("{job}: {taken.ms()} ms, or {taken.micros() * 1000 / max(cells, 1)} ns a cell")
-  result
+fn print_time(label: Str, taken: Duration, cells: Int) {
+  Console.print("{label}: {taken.ms()} ms, or {taken.micros() * 1000 / max(cells, 1)} ns a cell")
 }
 
 fn check_steps(route: Route) {
@@ -54,14 +51,17 @@ fn try_closeness(name: Str, mask: Mask, narrowest: Int) {
 fn try_rectangle(width: Int, height: Int) {
   route = meander.rectangle(width, height)
   name = "{width} by {height} rectangle"
-  total = timed("{name}, walking", route.size(), () => {
+  (total, walking) = timed(() => {
     var sum = 0
     for cell in route.cells() { sum += cell.y * width + cell.x }
     sum
   })
 
+  print_time("{name}, walking", walking, route.size())
   if total != route.size() * (route.size() - 1) / 2 { panic("the {name} isn't filled") }
-  timed("{name}, both lookups", route.size(), () => check_steps(route))
+
+  (_, looking_up) = timed(() => check_steps(route))
+  print_time("{name}, both lookups", looking_up, route.size())
   check_closeness(name, route, 3, min(width, height).pow(2))
 }
 
@@ -80,7 +80,8 @@ fn try_mask(name: Str, mask: Mask, parts: Int?) {
   }
 
   for favor in Favor.all {
-    plan = timed("{name}, planning {favor.name}", cells, () => meander.plan(mask, favor))
+    (plan, taken) = timed(() => meander.plan(mask, favor))
+    print_time("{name}, planning {favor.name}", taken, cells)
     if plan.routes.sum(route => route.size()) != cells { panic("the {name} isn't covered") }
     if parts is some(count) and plan.routes.size != count {
       panic("the {name} has the wrong parts")
@@ -91,36 +92,27 @@ fn try_mask(name: Str, mask: Mask, parts: Int?) {
 }
 
 fn main() {
-  side = if Env.args() is [given] {
-    given.to_int() else panic("the side isn't a number")
-  } else {
-    2000
-  }
-
-  try_rectangle(side + 1, side)
-  try_rectangle(2, side * side / 2 + 1)
+  side = side_in_blocks()
+  side_in_cells = 2 * side
+  try_rectangle(side_in_cells + 1, side_in_cells)
+  try_rectangle(2, side_in_cells * side_in_cells / 2 + 1)
   try_most_sections()
 
-  blocks = side / 2
   var rng = random.new(1)
-  try_mask("square", Mask.new(blocks, blocks, (_, _) => true), 1)
-  try_mask("triangle", Mask.new(blocks, blocks, (column, row) => column <= row), 1)
-  try_mask("corridor", Mask.new(1, blocks * blocks, (_, _) => true), 1)
-  try_mask("speckles", Mask.new(blocks, blocks, (_, _) => rng.below(10) < 7), none)
+  try_mask("square", square(side), 1)
+  try_mask("triangle", Mask.new(side, side, (column, row) => column <= row), 1)
+  try_mask("corridor", Mask.new(1, side * side, (_, _) => true), 1)
+  try_mask("speckles", Mask.new(side, side, (_, _) => rng.below(10) < 7), none)
+  try_mask("chessboard", chessboard(side), (side * side).ceil_div(2))
+  try_mask("nested corners", nested_corners(side), side.ceil_div(2))
 
-  chessboard = Mask.new(blocks, blocks, (column, row) => (column + row) % 2 == 0)
-  try_mask("chessboard", chessboard, (blocks * blocks).ceil_div(2))
+  split = Mask.new(side, side, (column, _) => column != side / 2 + 1)
+  try_closeness("split square", split, side / 2 - 2)
 
-  nested = Mask.new(blocks, blocks, (column, row) => max(column, row) % 2 == 0)
-  try_mask("nested corners", nested, blocks.ceil_div(2))
-
-  split = Mask.new(blocks, blocks, (column, _) => column != blocks / 2 + 1)
-  try_closeness("split square", split, blocks / 2 - 2)
-
-  ring = Mask.new(blocks, blocks, (column, row) => {
-    distance_squared = (2 * column + 1 - blocks).pow(2) + (2 * row + 1 - blocks).pow(2)
-    (blocks / 2 - 4).pow(2) <= distance_squared <= blocks * blocks
+  ring = Mask.new(side, side, (column, row) => {
+    distance_squared = (2 * column + 1 - side).pow(2) + (2 * row + 1 - side).pow(2)
+    (side / 2 - 4).pow(2) <= distance_squared <= side * side
   })
 
-  try_closeness("ring", ring, blocks / 4)
+  try_closeness("ring", ring, side / 4)
 }

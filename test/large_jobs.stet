@@ -1,34 +1,40 @@
 // Makes jobs of large masks as a user's program would, checks every move and prints how long each
-// took. Its argument is the masks' side in blocks, which is 1,000 by default.
+// took. Its argument is the masks' side in blocks, 1,000 by default.
 import meander { Cell, Favor, Job, Mask }
 import random
+import ./harness { chessboard, nested_corners, side_in_blocks, square, timed }
 
 const origin = Cell { x: 0, y: 0 }
 const far_away = Cell { x: 1_000_000_000, y: -1_000_000_000 }
 
+fn check_step(job: Job, step: Int, pen: Cell) {
+  if job.cell_at(step) != pen or job.step_at(pen) != step { panic("step {step} is wrong") }
+}
+
 // Follows the moves a cell at a time, and returns how many there are.
 fn check_moves(job: Job, home: Cell) -> Int {
-  var pen = home, step = -1, count = 0
+  var pen = home, drawn = 0, count = 0
   for move in job.moves() {
     if move.from != pen { panic("move {count} doesn't start at the pen") }
-    while pen != move.to or move.kind is :travel {
-      pen = match move.kind {
-        :travel => move.to
-        :stroke => Cell {
-          x: pen.x + (move.to.x - pen.x).sign(),
-          y: pen.y + (move.to.y - pen.y).sign(),
-        }
+    match move.kind {
+      // The pen comes down on the cell that it travels to.
+      :travel => {
+        pen = move.to
+        check_step(job, drawn, pen)
+        drawn += 1
       }
-
-      step += 1
-      if job.cell_at(step) != pen or job.step_at(pen) != step { panic("step {step} is wrong") }
-      if move.kind is :travel { break }
+      // A stroke's first cell is drawn already.
+      :stroke => while pen != move.to {
+        pen = Cell { x: pen.x + (move.to.x - pen.x).sign(), y: pen.y + (move.to.y - pen.y).sign() }
+        check_step(job, drawn, pen)
+        drawn += 1
+      }
     }
 
     count += 1
   }
 
-  if step + 1 != job.size() { panic("the moves ended at step {step}") }
+  if drawn != job.size() { panic("the moves ended after {drawn} cells") }
   count
 }
 
@@ -47,9 +53,7 @@ fn check_fills(job: Job, limit: Int) {
 
 fn try_mask(name: Str, mask: Mask, home: Cell) {
   plan = meander.plan(mask)
-  start = Clock.monotonic()
-  job = meander.job(plan, home)
-  taken = Clock.monotonic() - start
+  (job, taken) = timed(() => meander.job(plan, home))
   if job.size() != plan.routes.sum(route => route.size()) { panic("the {name} isn't covered") }
 
   for limit in [1, 7, 100_000] { check_fills(job, limit) }
@@ -58,16 +62,14 @@ fn try_mask(name: Str, mask: Mask, home: Cell) {
   Console.print("{name}: {taken.ms()} ms for a job of {job.passes.size} passes and {moves} moves")
 }
 
-fn chessboard(side: Int) -> Mask {
-  Mask.new(side, side, (column, row) => (column + row) % 2 == 0)
-}
-
 // Half a million parts have to be planned, ordered and drawn in under ten seconds.
 fn try_deadline(favor: Favor) {
-  start = Clock.monotonic()
-  job = meander.job(meander.plan(chessboard(1000), favor), origin)
-  moves = job.moves().count()
-  taken = Clock.monotonic() - start
+  ((job, moves), taken) = timed(() => {
+    made = meander.job(meander.plan(chessboard(1000), favor), origin)
+    count = made.moves().count()
+    (made, count)
+  })
+
   Console.print("chessboard, {favor.name}: {taken.ms()} ms from the mask to the last move")
 
   if taken >= 10s { panic("that's too slow") }
@@ -84,22 +86,18 @@ fn try_deadline(favor: Favor) {
 
 // However long a mask is, it has no work in it if its other side is 0.
 fn try_no_blocks(favor: Favor) {
-  start = Clock.monotonic()
-  for (columns, rows) in [(1 << 32, 0), (0, 1 << 32)] {
-    job = meander.job(meander.plan(Mask.new(columns, rows, (_, _) => true), favor), origin)
-    if job.moves().count() != 0 { panic("a mask with no blocks has moves") }
-  }
+  (_, taken) = timed(() => {
+    for (columns, rows) in [(1 << 32, 0), (0, 1 << 32)] {
+      job = meander.job(meander.plan(Mask.new(columns, rows, (_, _) => true), favor), origin)
+      if job.moves().count() != 0 { panic("a mask with no blocks has moves") }
+    }
+  })
 
-  if Clock.monotonic() - start >= 500ms { panic("a mask with no blocks is too slow") }
+  if taken >= 500ms { panic("a mask with no blocks is too slow") }
 }
 
 fn main() {
-  side = if Env.args() is [given] {
-    given.to_int() else panic("the side isn't a number")
-  } else {
-    1000
-  }
-
+  side = side_in_blocks()
   for favor in Favor.all {
     try_deadline(favor)
     try_no_blocks(favor)
@@ -107,12 +105,8 @@ fn main() {
 
   var rng = random.new(1)
   try_mask("chessboard", chessboard(side), far_away)
-  try_mask("square", Mask.new(side, side, (_, _) => true), far_away)
-  try_mask(
-    "nested corners",
-    Mask.new(side, side, (column, row) => max(column, row) % 2 == 0),
-    origin,
-  )
+  try_mask("square", square(side), far_away)
+  try_mask("nested corners", nested_corners(side), origin)
   try_mask("sparse specks", Mask.new(side, side, (_, _) => rng.below(200) == 0), origin)
   try_mask("dotted row", Mask.new(side * side, 1, (_, _) => rng.below(3) == 0), far_away)
   try_mask("dotted column", Mask.new(1, side * side, (_, _) => rng.below(3) == 0), origin)
