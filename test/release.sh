@@ -34,13 +34,21 @@ release_calls() {
   release "$1" "$(echo "$calls" | sed 's/.* => //')"
 }
 
-# Prints the code blocks in one language from README.md's section "Using it".
+# Prints a block of one of README.md's examples. The arguments are the example's number, and `stet`
+# for its program or `text` for what that prints.
 example() {
-  sed -n '/^## Using it/,/^## /p' "$package/README.md" | sed -n "/^\`\`\`$1/,/^\`\`\`/{/^\`/!p}"
+  awk -v wanted="$1" -v fence="\`\`\`$2" '
+    $0 == "```stet" { number++ }
+    /^```/ { is_inside = number == wanted && $0 == fence; next }
+    is_inside
+  ' "$package/README.md"
 }
 
-example stet > src/main.stet
-release "README.md's example" "$(example text)"
+examples=$(grep -c '^```stet$' "$package/README.md")
+for number in $(seq "$examples"); do
+  example "$number" stet > src/main.stet
+  release "README.md's example $number" "$(example "$number" text)"
+done
 
 route='meander.rectangle(4, 4)'
 mask='meander.Mask.parse("#")'
@@ -49,7 +57,7 @@ origin='meander.Cell { x: 0, y: 0 }'
 job="meander.job($plan, $origin)"
 section='meander.Section { start: 1, end: 4 }'
 
-# Each call in README.md's table.
+# Each call in README.md's table of calls.
 table="$route.size() => 16
 meander.Mask.new(3, 2, (column, row) => column == row).columns => 3
 $mask.rows => 1
